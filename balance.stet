@@ -1,0 +1,1 @@
+// Balances a washer drum, for a test station that's written in C.

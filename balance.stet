@@ -1,1 +1,8 @@
 // Balances a washer drum, for a test station that's written in C.
+
+pub module
+
+must only panic explicitly
+
+import ./src/problem
+import ./src/wobble

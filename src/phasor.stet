@@ -1,0 +1,31 @@
+// A complex number, which stands for anything that has a size and an angle on the drum: a wobble,
+// an unbalance, or the wobble that one gram causes.
+pub data Phasor { re: F64 = 0.0, im: F64 = 0.0 }
+
+pub fn Phasor.polar(length: F64, degrees: F64) -> Phasor {
+  radians = degrees.to_radians()
+  Phasor { re: length * radians.cos(), im: length * radians.sin() }
+}
+
+pub fn Phasor.plus(self, other: Phasor) -> Phasor {
+  Phasor { re: @re + other.re, im: @im + other.im }
+}
+
+pub fn Phasor.minus(self, other: Phasor) -> Phasor {
+  Phasor { re: @re - other.re, im: @im - other.im }
+}
+
+pub fn Phasor.scaled(self, factor: F64) -> Phasor { Phasor { re: @re * factor, im: @im * factor } }
+
+pub fn Phasor.length_squared(self) -> F64 { @re * @re + @im * @im }
+
+pub fn Phasor.length(self) -> F64 { @re.hypot(@im) }
+
+// Returns the angle, from 0 up to but not including 360.
+pub fn Phasor.degrees(self) -> F64 {
+  signed = @im.atan2(@re).to_degrees()
+  angle = if signed <= 0.0 { signed + 360.0 } else { signed }
+
+  // A tiny negative angle rounds to a whole turn.
+  if angle == 360.0 { 0.0 } else { angle }
+}

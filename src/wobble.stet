@@ -1,0 +1,116 @@
+// Extracts the once-per-turn vibration from a recording.
+
+import math { tau }
+import ./phasor { Phasor }
+import ./problem { Problem }
+
+// A once-per-turn vibration. `strength` is its peak, in the samples' unit. `angle` is how many
+// degrees the drum has turned past its mark when that peak comes.
+pub data Wobble { strength: F64, angle: F64 }
+
+// What one sensor showed at one speed. The true wobble is within `uncertainty` of this one 99 times
+// in 100, to judge by how much the turns differed.
+pub data Reading { rpm: F64, wobble: Wobble, uncertainty: F64 }
+
+pub fn Wobble.of(phasor: Phasor) -> Wobble {
+  Wobble { strength: phasor.length(), angle: phasor.degrees() }
+}
+
+pub fn Wobble.phasor(self) -> Phasor { Phasor.polar(@strength, @angle) }
+
+// These are far beyond any sensor, and keep sums of squares from overflowing.
+const max_sample = 1e20
+const max_sample_rate = 1e20
+
+// A turn's fit has three unknowns, and it takes two turns to see any noise.
+const min_samples_per_turn = 3.0
+const min_marks = 3
+
+// A turn may differ from the median turn by this fraction. A missed or doubled mark is well beyond
+// it.
+export const max_turn_variation = 0.1
+
+// Measures one sensor's wobble at one steady speed. `samples` are evenly spaced in time, at
+// `sample_rate` per second. `marks` are the moments when the drum passed its mark, as positions in
+// `samples`, so 12.5 is halfway between samples 12 and 13. Only whole turns are used.
+export fn measure(samples: [F64], sample_rate: F64, marks: [F64]) -> Reading fails Problem {
+  if not 0.0 < sample_rate <= max_sample_rate { fail :bad_sample_rate }
+  if samples.find_where(x => not x.abs() <= max_sample) is some(at) { fail :bad_sample(at) }
+
+  turns = find_turns(marks, samples.size)
+  wobbles = turns.map(turn => fit_turn(samples, turn))
+  count = F64(turns.size)
+
+  var total = Phasor {}
+  for wobble in wobbles { total = total.plus(wobble) }
+  mean = total.scaled(1.0 / count)
+
+  Reading {
+    rpm: 60.0 * sample_rate * count / math.sum_of(turns, turn => turn.length),
+    wobble: Wobble.of(mean),
+    uncertainty: uncertainty_of(mean, wobbles),
+  }
+}
+
+// The time from one mark to the next, counted in samples.
+type Turn { start: F64, end: F64, length: F64 }
+
+fn find_turns(marks: [F64], sample_count: Size) -> List<Turn> fails Problem {
+  if marks.size < min_marks { fail :too_few_marks }
+  for at, mark in marks {
+    if not 0.0 <= mark <= F64(sample_count) { fail :bad_mark(at) }
+    if at > 0 and mark <= marks[at - 1] { fail :bad_mark(at) }
+  }
+
+  turns = List.filled_by(marks.size - 1, at => {
+    Turn { start: marks[at], end: marks[at + 1], length: marks[at + 1] - marks[at] }
+  })
+
+  median = turns.sorted_by(turn => turn.length)[turns.size / 2].length
+  for at, turn in turns {
+    if turn.length < min_samples_per_turn { fail :too_few_samples(at) }
+
+    // The extra sample is for a station that rounds its marks to whole samples.
+    if (turn.length - median).abs() > max_turn_variation * median + 1.0 { fail :uneven_turn(at) }
+  }
+
+  turns
+}
+
+// Fits `offset + a cos(angle) + b sin(angle)` to a turn by least squares, and returns a + bi. A
+// Fourier sum would let the offset leak in, since a turn is seldom a whole number of samples.
+fn fit_turn(samples: [F64], turn: Turn) -> Phasor {
+  first = turn.start.ceil().to_int(0, samples.size) else panic("marks are inside the recording")
+  end = turn.end.ceil().to_int(first, samples.size) else panic("marks are in order")
+  count = F64(end - first)
+  offset = math.sum(samples[first..end]) / count
+
+  // Each is a sum of products of c (the cosine), s (the sine) and x (the sample).
+  var c = 0.0, s = 0.0, cc = 0.0, cs = 0.0, ss = 0.0, xc = 0.0, xs = 0.0
+  for at in first..end {
+    angle = tau * (F64(at) - turn.start) / turn.length
+    (cosine, sine, x) = (angle.cos(), angle.sin(), samples[at] - offset)
+    c += cosine
+    s += sine
+    cc += cosine * cosine
+    cs += cosine * sine
+    ss += sine * sine
+    xc += x * cosine
+    xs += x * sine
+  }
+
+  // Taking out the means of the cosine and the sine leaves two equations.
+  cc -= c * c / count
+  cs -= c * s / count
+  ss -= s * s / count
+  Phasor { re: xc * ss - xs * cs, im: xs * cc - xc * cs }.scaled(1.0 / (cc * ss - cs * cs))
+}
+
+// Returns the radius of the mean's 99% confidence circle. The squared error over the squared
+// standard error has an F distribution with 2 and 2(n - 1) degrees of freedom, whose tail has a
+// closed form. So a few turns that happen to agree don't pass for a precise reading.
+fn uncertainty_of(mean: Phasor, wobbles: [Phasor]) -> F64 {
+  count = F64(wobbles.size)
+  scatter = math.sum_of(wobbles, wobble => wobble.minus(mean).length_squared())
+  (scatter / count * (F64.ln(100.0) / (count - 1.0)).expm1()).sqrt()
+}

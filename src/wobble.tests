@@ -1,0 +1,119 @@
+import random
+
+type Recording { samples: List<F64>, marks: List<F64> }
+
+// Records a drum that starts at `period` samples a turn, and gains `speedup` of that speed with
+// each such period. `signal` is given the radians that the drum has turned since its first mark.
+fn record(turns: Int, period: F64, signal: fn(F64) -> F64, speedup: F64 = 0.0) -> Recording {
+  lead = 2.3
+  marks = List.filled_by(turns + 1, turn => {
+    lead + period * 2.0 * F64(turn) / (1.0 + (1.0 + 2.0 * speedup * F64(turn)).sqrt())
+  })
+
+  var samples = List<F64>()
+  while F64(samples.size) < marks[turns] + 5.0 {
+    time = (F64(samples.size) - lead) / period
+    samples.push(signal(tau * (time + speedup * time * time / 2.0)))
+  }
+
+  Recording { samples, marks }
+}
+
+fn Recording.measured(self) -> Reading { measure(@samples, 1000.0, @marks) }
+
+fn wave(strength: F64, peak: F64, angle: F64) -> F64 {
+  strength * (angle - peak.to_radians()).cos()
+}
+
+fn error(reading: Reading, strength: F64, angle: F64) -> F64 {
+  reading.wobble.phasor().minus(Phasor.polar(strength, angle)).length()
+}
+
+test "a clean wobble is measured exactly, whatever the sensor's offset" {
+  period = each(3.01, 4.0, 7.3, 42.857, 500.0)
+  peak = each(0.5, 90.0, 200.0, 359.0)
+  reading = record(5, period, angle => 2048.0 + wave(3.0, peak, angle)).measured()
+  expect reading.wobble.strength.is_near(3.0, 1e-9) and reading.wobble.angle.is_near(peak, 1e-7)
+  expect reading.rpm.is_near(60_000.0 / period, 1e-6) and reading.uncertainty < 1e-9
+}
+
+test "a peak a quarter of a turn after the mark is at 90 degrees" {
+  reading = measure([0.0, 1.0, 0.0, -1.0, 0.0, 1.0, 0.0, -1.0], 40.0, [0.0, 4.0, 8.0])
+  expect error(reading, 1.0, 90.0) < 1e-12 and reading.rpm == 600.0
+}
+
+test "harmonics and a motor's hum are left out" {
+  reading = record(60, 83.7, angle => {
+    wave(1.0, 70.0, angle)
+      + wave(2.0, 10.0, 2.0 * angle)
+      + wave(1.0, 0.0, 3.0 * angle)
+      + wave(3.0, 0.0, 11.37 * angle)
+  }).measured()
+
+  expect error(reading, 1.0, 70.0) < 0.005
+}
+
+test "the angle follows the marks while the speed drifts" {
+  reading = record(100, 60.0, angle => wave(1.0, 123.0, angle), speedup: 0.001).measured()
+  expect error(reading, 1.0, 123.0) < 0.001
+}
+
+test "the uncertainty covers the true wobble about 99 times in 100" {
+  turns = each(2, 5, 40)
+  var rng = random.new(1), misses = 0
+  for _ in 0..2000 {
+    reading = record(turns, 16.4, angle => wave(1.0, 40.0, angle) + rng.normal()).measured()
+    if error(reading, 1.0, 40.0) > reading.uncertainty { misses += 1 }
+  }
+
+  expect 8 <= misses <= 35
+}
+
+test "a silent sensor has no wobble" {
+  reading = record(3, 10.0, _ => 7.0).measured()
+  expect reading.wobble == Wobble { strength: 0.0, angle: 0.0 } and reading.uncertainty == 0.0
+}
+
+test "marks may be rounded to whole samples" {
+  var recording = record(200, 8.37, angle => wave(1.0, 40.0, angle))
+  for edit mark in recording.marks { mark = mark.round() }
+  expect error(recording.measured(), 1.0, 40.0) < 0.03
+}
+
+test "a missed or a doubled mark is refused" {
+  var missed = record(10, 50.0, angle => angle.cos())
+  var doubled = copy missed
+  _ = missed.marks.remove(4)
+  doubled.marks.insert(7, doubled.marks[6] + 20.0)
+  expect missed.measured() fails :uneven_turn(3)
+  expect doubled.measured() fails :uneven_turn(6)
+}
+
+test "a drum that's still spinning up is refused" {
+  expect record(30, 100.0, angle => angle.cos(), speedup: 0.02).measured() fails :uneven_turn(0)
+}
+
+test "bad marks are refused" {
+  samples = [0.0; 30]
+  expect measure(samples, 1.0, []) fails :too_few_marks
+  expect measure(samples, 1.0, [0.0, 10.0]) fails :too_few_marks
+  expect measure(samples, 1.0, [-0.1, 10.0, 20.0]) fails :bad_mark(0)
+  expect measure(samples, 1.0, [0.0, 10.0, each(10.0, 5.0, 30.1, F64.nan())]) fails :bad_mark(2)
+  expect measure([], 1.0, [0.0, 10.0, 20.0]) fails :bad_mark(1)
+  expect measure(samples, 1.0, [0.0, 2.9, 5.8]) fails :too_few_samples(0)
+}
+
+test "bad numbers are refused" {
+  var samples = [0.0; 30]
+  marks = [0.0, 10.0, 20.0]
+  bad = each(F64.nan(), F64.infinity(), 1e200, -1e200)
+  expect measure(samples, each(bad, 0.0), marks) fails :bad_sample_rate
+  samples[17] = bad
+  expect measure(samples, 1.0, marks) fails :bad_sample(17)
+}
+
+test "any recording is refused or gives finite numbers" (samples: [F64; 12], rate: F64, at: F64) {
+  reading = measure(samples, rate, [0.0, each(at, 6.0), 12.0]) catch _ { return }
+  expect reading.rpm.is_finite() and reading.uncertainty.is_finite()
+  expect reading.wobble.strength.is_finite() and 0.0 <= reading.wobble.angle < 360.0
+}

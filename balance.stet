@@ -4,5 +4,6 @@ pub module
 
 must only panic explicitly
 
+import ./src/calibration
 import ./src/problem
 import ./src/wobble

@@ -3,7 +3,7 @@
 pub data Phasor { re: F64 = 0.0, im: F64 = 0.0 }
 
 pub fn Phasor.polar(length: F64, degrees: F64) -> Phasor {
-  radians = degrees.to_radians()
+  radians = degrees.floor_mod(360.0).to_radians()
   Phasor { re: length * radians.cos(), im: length * radians.sin() }
 }
 
@@ -14,6 +14,16 @@ pub fn Phasor.plus(self, other: Phasor) -> Phasor {
 pub fn Phasor.minus(self, other: Phasor) -> Phasor {
   Phasor { re: @re - other.re, im: @im - other.im }
 }
+
+pub fn Phasor.times(self, other: Phasor) -> Phasor {
+  Phasor { re: @re * other.re - @im * other.im, im: @re * other.im + @im * other.re }
+}
+
+pub fn Phasor.over(self, divisor: Phasor) -> Phasor {
+  @times(divisor.conjugate()).scaled(1.0 / divisor.length_squared())
+}
+
+pub fn Phasor.conjugate(self) -> Phasor { Phasor { re: @re, im: -@im } }
 
 pub fn Phasor.scaled(self, factor: F64) -> Phasor { Phasor { re: @re * factor, im: @im * factor } }
 

@@ -1,3 +1,12 @@
+pub table Spin | title: Str {
+  plain        | "the plain spin"
+  first_trial  | "the first trial"
+  second_trial | "the second trial"
+}
+
+// One of a spin's readings or weights.
+pub data SpinItem { spin: Spin, index: Int }
+
 // Why a call was refused. A number in a case is an index into the array that was passed.
 pub type Problem =
   | bad_sample_rate
@@ -6,6 +15,14 @@ pub type Problem =
   | bad_mark(Int)
   | too_few_samples(Int)
   | uneven_turn(Int)
+  | bad_tolerances
+  | too_few_readings
+  | wrong_reading_count(Spin)
+  | bad_reading(SpinItem)
+  | wrong_speed(SpinItem)
+  | bad_trial_weight(SpinItem)
+  | trial_weights_too_similar
+  | bad_weight(Int)
 
 // Returns a sentence for the station's operator or its log.
 export fn Problem.message(self) -> Text {
@@ -16,5 +33,13 @@ export fn Problem.message(self) -> Text {
     :bad_mark(at) => "mark {at} is outside the recording, or isn't after the one before it"
     :too_few_samples(at) => "the turn after mark {at} is less than three samples long"
     :uneven_turn(at) => "the turn after mark {at} is uneven: check the marks and the speed"
+    :bad_tolerances => "a tolerance is out of range"
+    :too_few_readings => "it takes at least two readings to tell the drum's ends apart"
+    :wrong_reading_count(spin) => "{spin.title} has the wrong number of readings"
+    :bad_reading(item) => "reading {item.index} of {item.spin.title} is out of range"
+    :wrong_speed(item) => "reading {item.index} of {item.spin.title} is at the wrong speed"
+    :bad_trial_weight(item) => "weight {item.index} of {item.spin.title} is out of range"
+    :trial_weights_too_similar => "the trials' weights are too similar: try one at each end in turn"
+    :bad_weight(at) => "weight {at} is out of range"
   }
 }

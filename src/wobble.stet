@@ -18,9 +18,17 @@ pub fn Wobble.of(phasor: Phasor) -> Wobble {
 
 pub fn Wobble.phasor(self) -> Phasor { Phasor.polar(@strength, @angle) }
 
+pub fn Reading.is_in_range(self) -> Bool {
+  0.0 < @rpm <= F64.max_value()
+    and 0.0 <= @wobble.strength <= max_strength
+    and @wobble.angle.is_finite()
+    and 0.0 <= @uncertainty <= max_strength
+}
+
 // These are far beyond any sensor, and keep sums of squares from overflowing.
 const max_sample = 1e20
 const max_sample_rate = 1e20
+const max_strength = 1e30
 
 // A turn's fit has three unknowns, and it takes two turns to see any noise.
 const min_samples_per_turn = 3.0

@@ -1,0 +1,124 @@
+// Learns how weights affect a drum's vibration, by the method of influence coefficients. At a given
+// speed the vibration is linear in the unbalance, so two trials say what any weights would do.
+
+import math
+import ./phasor { Phasor }
+import ./problem { Problem, Spin, SpinItem }
+import ./weight { Unbalance, Weight }
+import ./wobble { Reading, Wobble }
+
+// A spin with trial weights on the drum. `weights` has all that the plain spin didn't, including
+// any that were left on from the other trial.
+pub data Trial { weights: [Weight], readings: [Reading] }
+
+// Each is a fraction, which is above 0 and below 1.
+pub data Tolerances {
+  // How far a reading's speed may be from that of the calibration's plain spin.
+  speed: F64 = 0.02,
+}
+
+export fn default_tolerances() -> Tolerances { Tolerances {} }
+
+// What one gram at 0 degrees, at each end, adds to one reading.
+type Influence { rpm: F64, front: Phasor, back: Phasor }
+
+// How weights affect one model of drum on one rig. It can be used for any number of those drums.
+pub type Calibration { influences: List<Influence>, speed_tolerance: F64 }
+
+// Learns from three spins of the same drum. A spin has a reading for each sensor at each speed, in
+// an order that you choose and then keep for every spin.
+export fn Calibration.learn(
+  plain: [Reading],
+  first: Trial,
+  second: Trial,
+  tolerances: Tolerances,
+) -> Calibration fails Problem {
+  if not 0.0 < tolerances.speed < 1.0 { fail :bad_tolerances }
+  if plain.size < 2 { fail :too_few_readings }
+
+  speeds = plain.map(reading => reading.rpm)
+  check_readings(:plain, plain, speeds, tolerances.speed)
+  check_readings(:first_trial, first.readings, speeds, tolerances.speed)
+  check_readings(:second_trial, second.readings, speeds, tolerances.speed)
+  check_trial_weights(:first_trial, first.weights)
+  check_trial_weights(:second_trial, second.weights)
+  if not are_independent(first.weights, second.weights) { fail :trial_weights_too_similar }
+
+  // Each reading gives two equations, of the form `change = front * u.front + back * u.back`.
+  (u1, u2) = (Unbalance.of(first.weights), Unbalance.of(second.weights))
+  divisor = determinant(u1, u2)
+  influences = List.filled_by(plain.size, at => {
+    change1 = first.readings[at].wobble.phasor().minus(plain[at].wobble.phasor())
+    change2 = second.readings[at].wobble.phasor().minus(plain[at].wobble.phasor())
+    Influence {
+      rpm: plain[at].rpm,
+      front: change1.times(u2.back).minus(change2.times(u1.back)).over(divisor),
+      back: change2.times(u1.front).minus(change1.times(u2.front)).over(divisor),
+    }
+  })
+
+  Calibration { influences, speed_tolerance: tolerances.speed }
+}
+
+fn check_readings(spin: Spin, readings: [Reading], speeds: [F64], tolerance: F64) fails Problem {
+  if readings.size != speeds.size { fail :wrong_reading_count(spin) }
+  for index, reading in readings {
+    if not reading.is_in_range() { fail :bad_reading(SpinItem { spin, index }) }
+    if (reading.rpm - speeds[index]).abs() > tolerance * speeds[index] {
+      fail :wrong_speed(SpinItem { spin, index })
+    }
+  }
+}
+
+fn check_trial_weights(spin: Spin, weights: [Weight]) fails Problem {
+  if weights.find_where(weight => not weight.is_in_range()) is some(index) {
+    fail :bad_trial_weight(SpinItem { spin, index })
+  }
+}
+
+fn determinant(a: Unbalance, b: Unbalance) -> Phasor {
+  a.front.times(b.back).minus(a.back.times(b.front))
+}
+
+// Two trials score 1 if each has one weight and they're at different ends. They score 0 if they
+// share their weight between the ends in the same way, or if one's weights cancel out. Errors in
+// the readings grow as the score falls, so this allows them to grow about tenfold.
+const min_independence = 0.1
+
+fn are_independent(first: [Weight], second: [Weight]) -> Bool {
+  determinant(Unbalance.of(first), Unbalance.of(second)).length()
+    > min_independence * total_grams(first) * total_grams(second)
+}
+
+fn total_grams(weights: [Weight]) -> F64 { math.sum_of(weights, weight => weight.grams) }
+
+// Predicts each of a drum's readings once `weights` have been added to it.
+export fn Calibration.predict(self, plain: [Reading], weights: [Weight]) -> List<Wobble>
+    fails Problem {
+  @check_plain_spin(plain)
+  if weights.find_where(weight => not weight.is_in_range()) is some(at) { fail :bad_weight(at) }
+  @wobbles_with(plain, weights)
+}
+
+pub fn Calibration.check_plain_spin(self, plain: [Reading]) fails Problem {
+  check_readings(:plain, plain, @influences.map(influence => influence.rpm), @speed_tolerance)
+}
+
+// Returns what the weights add to each reading.
+pub fn Calibration.effects(self, weights: [Weight]) -> List<Phasor> {
+  added = Unbalance.of(weights)
+  @influences.map(each => each.front.times(added.front).plus(each.back.times(added.back)))
+}
+
+pub fn Calibration.wobbles_with(self, plain: [Reading], weights: [Weight]) -> List<Wobble> {
+  require plain.size == @influences.size
+
+  effects = @effects(weights)
+  List.filled_by(plain.size, at => {
+    before = plain[at].wobble
+    after = before.phasor().plus(effects[at])
+
+    // Converting back could round up, and make a reading that wasn't affected look worse.
+    if after == before.phasor() { before } else { Wobble.of(after) }
+  })
+}

@@ -1,0 +1,106 @@
+// Made-up drums for the tests. Their physics is written with cosines alone, so it shares no
+// arithmetic with the library.
+
+import random
+import ./calibration { Calibration, Tolerances, Trial }
+import ./weight { End, Weight }
+import ./wobble { Reading, Wobble }
+
+// How one sensor at one speed responds to a gram at 0 degrees, at each end.
+pub data Response { rpm: F64, front: Wobble, back: Wobble }
+
+pub data Drum { responses: List<Response>, flaws: List<Weight> }
+
+pub fn front(grams: F64, angle: F64) -> Weight { Weight { end: :front, angle, grams } }
+
+pub fn back(grams: F64, angle: F64) -> Weight { Weight { end: :back, angle, grams } }
+
+pub fn wobble(strength: F64, angle: F64) -> Wobble { Wobble { strength, angle } }
+
+// A drum with a sensor near each end, which is run at three speeds.
+pub fn random_drum(edit rng: random.Rng) -> Drum {
+  var responses = List<Response>()
+  for rpm in [600.0, 1000.0, 1400.0] {
+    for end in End.all {
+      near = wobble(rpm / 10_000.0 * (0.8 + 0.4 * rng.float()), 360.0 * rng.float())
+      far = wobble(near.strength * 0.6 * rng.float(), 360.0 * rng.float())
+      responses.push(
+        if end == :front {
+          Response { rpm, front: near, back: far }
+        } else {
+          Response { rpm, front: far, back: near }
+        }
+      )
+    }
+  }
+
+  flaws = [
+    front(60.0 * rng.float(), 360.0 * rng.float()),
+    back(60.0 * rng.float(), 360.0 * rng.float()),
+  ]
+
+  Drum { responses, flaws }
+}
+
+pub fn seeded_drum(seed: Int) -> Drum {
+  var rng = random.new(seed)
+  random_drum(edit rng)
+}
+
+// Each sensor feels only its own end, and reads 1 for each gram.
+pub fn simple_drum(flaws: [Weight]) -> Drum {
+  (full, nothing) = (wobble(1.0, 0.0), wobble(0.0, 0.0))
+  responses = [
+    Response { rpm: 1000.0, front: full, back: nothing },
+    Response { rpm: 1000.0, front: nothing, back: full },
+  ]
+
+  Drum { responses, flaws }
+}
+
+// Returns what the sensor shows when the drum has turned this far past its mark.
+fn Response.signal(self, weights: [Weight], turned: F64) -> F64 {
+  var signal = 0.0
+  for weight in weights {
+    unit = if weight.end == :front { @front } else { @back }
+    signal += weight.grams * unit.strength * (turned - unit.angle - weight.angle).to_radians().cos()
+  }
+
+  signal
+}
+
+pub fn Drum.spin(self, added: [Weight] = []) -> List<Reading> {
+  weights = @flaws + added
+  @responses.map(response => {
+    (x, y) = (response.signal(weights, 0.0), response.signal(weights, 90.0))
+    Reading {
+      rpm: response.rpm,
+      wobble: wobble(x.hypot(y), y.atan2(x).to_degrees()),
+      uncertainty: 0.0,
+    }
+  })
+}
+
+pub fn Drum.learn(self, first: [Weight], second: [Weight]) -> Calibration {
+  Calibration.learn(
+    @spin(),
+    Trial { weights: first, readings: @spin(first) },
+    Trial { weights: second, readings: @spin(second) },
+    Tolerances {},
+  )
+}
+
+pub fn Drum.calibration(self) -> Calibration { @learn([front(50.0, 0.0)], [back(50.0, 90.0)]) }
+
+pub fn are_alike(predicted: [Wobble], measured: [Reading]) -> Bool {
+  if predicted.size != measured.size { return false }
+  for at, a in predicted {
+    b = measured[at].wobble
+    for turned in [0.0, 90.0] {
+      x = a.strength * (turned - a.angle).to_radians().cos()
+      if not x.is_near(b.strength * (turned - b.angle).to_radians().cos(), 1e-9) { return false }
+    }
+  }
+
+  true
+}

@@ -4,6 +4,7 @@
 import math
 import ./phasor { Phasor }
 import ./problem { Problem, Spin, SpinItem }
+import ./similarity
 import ./weight { Unbalance, Weight }
 import ./wobble { Reading, Wobble }
 
@@ -15,6 +16,8 @@ pub data Trial { weights: [Weight], readings: [Reading] }
 pub data Tolerances {
   // How far a reading's speed may be from that of the calibration's plain spin.
   speed: F64 = 0.02,
+  // How much a reading may change when the same spin is run again, apart from its noise.
+  repeatability: F64 = 0.01,
 }
 
 export fn default_tolerances() -> Tolerances { Tolerances {} }
@@ -33,7 +36,10 @@ export fn Calibration.learn(
   second: Trial,
   tolerances: Tolerances,
 ) -> Calibration fails Problem {
-  if not 0.0 < tolerances.speed < 1.0 { fail :bad_tolerances }
+  if not (0.0 < tolerances.speed < 1.0 and 0.0 < tolerances.repeatability < 1.0) {
+    fail :bad_tolerances
+  }
+
   if plain.size < 2 { fail :too_few_readings }
 
   speeds = plain.map(reading => reading.rpm)
@@ -43,6 +49,7 @@ export fn Calibration.learn(
   check_trial_weights(:first_trial, first.weights)
   check_trial_weights(:second_trial, second.weights)
   if not are_independent(first.weights, second.weights) { fail :trial_weights_too_similar }
+  similarity.check_distinct(plain, first.readings, second.readings, tolerances.repeatability)
 
   // Each reading gives two equations, of the form `change = front * u.front + back * u.back`.
   (u1, u2) = (Unbalance.of(first.weights), Unbalance.of(second.weights))

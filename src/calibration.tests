@@ -1,4 +1,6 @@
-import ./drums { are_alike, back, front, seeded_drum, simple_drum }
+import random
+import ./drums { Drum, are_alike, back, front, random_drum, seeded_drum, simple_drum }
+import ./phasor { difference, norm }
 
 type Spins { plain: List<Reading>, first: List<Reading>, second: List<Reading> }
 
@@ -108,4 +110,83 @@ test "a bad weight is refused" {
 test "bad tolerances are refused" {
   bad = each(0.0, 1.0, F64.nan())
   expect good_spins().learn(Tolerances { speed: bad }) fails :bad_tolerances
+  expect good_spins().learn(Tolerances { repeatability: bad }) fails :bad_tolerances
+}
+
+test "a spin that's repeated is refused" {
+  Spins { plain, first, second } = good_spins()
+  expect Spins { plain, first: plain, second }.learn() fails :trial_too_weak(:first_trial)
+  expect Spins { plain, first, second: plain }.learn() fails :trial_too_weak(:second_trial)
+  expect Spins { plain, first, second: first }.learn() fails :trials_too_similar
+}
+
+test "a dead sensor is refused" {
+  silent = simple_drum([]).spin()
+  expect Spins { plain: silent, first: silent, second: silent }.learn() fails :trial_too_weak(_)
+}
+
+test "a trial has to change the readings by three times the doubt in both spins" {
+  // The plain spin reads 100 and the trial 100 + grams, and each is in doubt by 1%.
+  drum = simple_drum([front(100.0, 0.0)])
+  expect drum.learn([front(6.1, 0.0)], second_weights) fails :trial_too_weak(:first_trial)
+  _ = drum.learn([front(6.3, 0.0)], second_weights)
+}
+
+test "a change that noise or poor repeatability could explain is refused" {
+  var spins = good_spins()
+  expect spins.learn(Tolerances { repeatability: 0.3 }) fails :trial_too_weak(_)
+  for edit reading in spins.second { reading.uncertainty = 2.0 }
+  expect spins.learn() fails :trial_too_weak(:second_trial)
+}
+
+test "a faster spin doesn't pass for the effect of a weight that fell off" {
+  var spins = good_spins()
+  spins.first = spins.plain
+  for edit reading in spins.first {
+    reading.rpm *= 1.1
+    reading.wobble.strength *= 1.21
+  }
+
+  expect spins.learn(Tolerances { speed: 0.2 }) fails :trial_too_weak(:first_trial)
+}
+
+test "ends that affect every reading in nearly the same proportion are refused" {
+  var drum = seeded_drum(each(0..20))
+  for edit response in drum.responses {
+    response.back = Wobble {
+      strength: 0.8 * response.front.strength,
+      angle: response.front.angle + 70.0,
+    }
+  }
+
+  drum.responses[5].back.angle += each(0.0, 2.0)
+  expect drum.calibration() fails :trials_too_similar
+}
+
+test "whatever noisy spins are accepted predict better than no knowledge would" {
+  var rng = random.new(7), accepted = 0
+  for _ in 0..1000 {
+    drum = random_drum(edit rng)
+    noise = 0.5 * rng.float()
+    (one, two) = ([front(40.0 * rng.float(), 0.0)], [back(40.0 * rng.float(), 0.0)])
+    plain = with_noise(drum.spin(), noise, edit rng)
+    first = Trial { weights: one, readings: with_noise(drum.spin(one), noise, edit rng) }
+    second = Trial { weights: two, readings: with_noise(drum.spin(two), noise, edit rng) }
+    calibration = Calibration.learn(plain, first, second, Tolerances {}) catch _ { continue }
+    accepted += 1
+
+    weights = [front(30.0, 360.0 * rng.float()), back(30.0, 360.0 * rng.float())]
+    real = Drum { ..drum, flaws: weights }.spin().map(reading => reading.wobble.phasor())
+    expect norm(difference(calibration.effects(weights), real)) < norm(real) / 3.0
+  }
+
+  expect 100 < accepted < 900
+}
+
+// Moves each reading as far as its uncertainty allows.
+fn with_noise(readings: [Reading], noise: F64, edit rng: random.Rng) -> List<Reading> {
+  readings.map(reading => {
+    moved = reading.wobble.phasor().plus(Phasor.polar(noise, 360.0 * rng.float()))
+    Reading { rpm: reading.rpm, wobble: Wobble.of(moved), uncertainty: noise }
+  })
 }

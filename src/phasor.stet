@@ -1,3 +1,5 @@
+import math
+
 // A complex number, which stands for anything that has a size and an angle on the drum: a wobble,
 // an unbalance, or the wobble that one gram causes.
 pub data Phasor { re: F64 = 0.0, im: F64 = 0.0 }
@@ -38,4 +40,26 @@ pub fn Phasor.degrees(self) -> F64 {
 
   // A tiny negative angle rounds to a whole turn.
   if angle == 360.0 { 0.0 } else { angle }
+}
+
+// The rest treats a list of phasors, one for each reading, as a vector.
+
+pub fn norm(vector: [Phasor]) -> F64 { math.sum_of(vector, item => item.length_squared()).sqrt() }
+
+pub fn difference(a: [Phasor], b: [Phasor]) -> List<Phasor> {
+  require a.size == b.size
+
+  List.filled_by(a.size, at => a[at].minus(b[at]))
+}
+
+// `vector` is `factor` times some basis, plus a `rest` that no multiple of that basis can shorten.
+pub data Projection { factor: Phasor, rest: List<Phasor> }
+
+pub fn project(vector: [Phasor], basis: [Phasor]) -> Projection {
+  require vector.size == basis.size
+
+  var overlap = Phasor {}
+  for at, item in basis { overlap = overlap.plus(vector[at].times(item.conjugate())) }
+  factor = overlap.scaled(1.0 / math.sum_of(basis, item => item.length_squared()))
+  Projection { factor, rest: difference(vector, basis.map(item => item.times(factor))) }
 }

@@ -22,6 +22,8 @@ pub type Problem =
   | wrong_speed(SpinItem)
   | bad_trial_weight(SpinItem)
   | trial_weights_too_similar
+  | trial_too_weak(Spin)
+  | trials_too_similar
   | bad_weight(Int)
 
 // Returns a sentence for the station's operator or its log.
@@ -40,6 +42,8 @@ export fn Problem.message(self) -> Text {
     :wrong_speed(item) => "reading {item.index} of {item.spin.title} is at the wrong speed"
     :bad_trial_weight(item) => "weight {item.index} of {item.spin.title} is out of range"
     :trial_weights_too_similar => "the trials' weights are too similar: try one at each end in turn"
+    :trial_too_weak(spin) => "{spin.title} is too like the plain spin: try a heavier weight"
+    :trials_too_similar => "the trials' effects are too similar to tell the drum's ends apart"
     :bad_weight(at) => "weight {at} is out of range"
   }
 }

@@ -1,0 +1,61 @@
+// Decides whether a plain spin and two trials differ by enough to learn from.
+
+import math
+import ./phasor { Phasor, difference, norm, project }
+import ./problem { Problem }
+import ./wobble { Reading }
+
+// A difference counts if it's this many times what the errors in the readings could explain.
+const margin = 3.0
+
+// No spin is trusted beyond this, so a difference that counts can be squared without underflow.
+const min_doubt = 1e-30
+
+// A spin's readings, and how far from the truth they may be, taken together.
+type Estimate { wobbles: List<Phasor>, doubt: F64 }
+
+pub fn check_distinct(plain: [Reading], first: [Reading], second: [Reading], repeatability: F64)
+    fails Problem {
+  require first.size == plain.size, second.size == plain.size
+
+  base = estimate(plain, plain, repeatability)
+  one = estimate(first, plain, repeatability)
+  two = estimate(second, plain, repeatability)
+
+  if not differ(one, base) { fail :trial_too_weak(:first_trial) }
+  if not differ(two, base) { fail :trial_too_weak(:second_trial) }
+  if not (differ(one, two) and shows_more(base, one, two) and shows_more(base, two, one)) {
+    fail :trials_too_similar
+  }
+}
+
+fn estimate(readings: [Reading], plain: [Reading], repeatability: F64) -> Estimate {
+  variance = math.sum_of_pairs(readings, plain, (reading, base) => {
+    // An unbalance's force goes with the square of the speed, so 1% faster is 2% stronger.
+    drift = repeatability + 2.0 * (reading.rpm / base.rpm - 1.0).abs()
+    (reading.uncertainty + drift * reading.wobble.strength).powi(2)
+  })
+
+  Estimate {
+    wobbles: readings.map(reading => reading.wobble.phasor()),
+    doubt: variance.sqrt() + min_doubt,
+  }
+}
+
+fn differ(a: Estimate, b: Estimate) -> Bool {
+  norm(difference(a.wobbles, b.wobbles)) > margin * (a.doubt + b.doubt)
+}
+
+// Tests that `trial` did something that `other` couldn't have, with its weights scaled and turned.
+// If it didn't, the two spins may differ plenty and still not say which end is out of balance.
+fn shows_more(base: Estimate, trial: Estimate, other: Estimate) -> Bool {
+  change = difference(trial.wobbles, base.wobbles)
+  shared = project(change, difference(other.wobbles, base.wobbles))
+
+  // The rest is `trial - factor * other - (1 - factor) * base`, and each term brings its own doubt.
+  doubt = trial.doubt
+    + shared.factor.length() * other.doubt
+    + Phasor { re: 1.0 }.minus(shared.factor).length() * base.doubt
+
+  norm(shared.rest) > margin * doubt
+}

@@ -2,7 +2,7 @@
 // speed the vibration is linear in the unbalance, so two trials say what any weights would do.
 
 import math
-import ./phasor { Phasor }
+import ./phasor { Phasor, project }
 import ./problem { Problem, Spin, SpinItem }
 import ./similarity
 import ./weight { Unbalance, Weight }
@@ -105,6 +105,28 @@ export fn Calibration.predict(self, plain: [Reading], weights: [Weight]) -> List
   @check_plain_spin(plain)
   if weights.find_where(weight => not weight.is_in_range()) is some(at) { fail :bad_weight(at) }
   @wobbles_with(plain, weights)
+}
+
+// One weight for each end, of any mass and at any angle.
+pub data Correction { front: Weight, back: Weight }
+
+// Returns the correction that leaves the least vibration over all the readings, by least squares.
+// It takes no account of slots or stock, so it shows how far out of balance the drum is.
+export fn Calibration.ideal_correction(self, plain: [Reading]) -> Correction fails Problem {
+  @check_plain_spin(plain)
+  unwanted = plain.map(reading => reading.wobble.phasor().scaled(-1.0))
+  front_effect = @influences.map(influence => influence.front)
+
+  // The back's weight comes from the part of its effect that the front can't mimic. The front's
+  // then allows for the part that it can.
+  back_effect = project(@influences.map(influence => influence.back), front_effect)
+  back = project(unwanted, back_effect.rest).factor
+  front = project(unwanted, front_effect).factor.minus(back.times(back_effect.factor))
+
+  Correction {
+    front: Weight { end: :front, angle: front.degrees(), grams: front.length() },
+    back: Weight { end: :back, angle: back.degrees(), grams: back.length() },
+  }
 }
 
 pub fn Calibration.check_plain_spin(self, plain: [Reading]) fails Problem {

@@ -46,6 +46,32 @@ test "a reading that the weights don't affect is predicted as it was measured" {
   expect drum.calibration().predict(plain, [back(5.0, 0.0)])[0] == plain[0].wobble
 }
 
+test "the ideal correction is opposite the drum's flaws" {
+  drum = Drum { ..seeded_drum(each(0..20)), flaws: [front(33.0, 10.0), back(21.0, 250.0)] }
+  ideal = drum.calibration().ideal_correction(drum.spin())
+  expect ideal.front.grams.is_near(33.0, 1e-9) and ideal.front.angle.is_near(190.0, 1e-9)
+  expect ideal.back.grams.is_near(21.0, 1e-9) and ideal.back.angle.is_near(70.0, 1e-9)
+  expect ideal.front.end == :front and ideal.back.end == :back
+}
+
+test "when the speeds disagree, no weights near the ideal ones do better" {
+  var rng = random.new(each(0..20))
+  drum = random_drum(edit rng)
+  (calibration, plain) = (drum.calibration(), with_noise(drum.spin(), 1.0, edit rng))
+  ideal = calibration.ideal_correction(plain)
+  nudge =
+    each(front(0.001, each(0.0, 90.0, 180.0, 270.0)), back(0.001, each(0.0, 90.0, 180.0, 270.0)))
+  best = calibration.predict(plain, [ideal.front, ideal.back])
+  nudged = calibration.predict(plain, [ideal.front, ideal.back, nudge])
+  expect norm(best.map(each => each.phasor())) < norm(nudged.map(each => each.phasor()))
+}
+
+test "a balanced drum's ideal correction weighs nothing" {
+  drum = Drum { ..seeded_drum(1), flaws: [] }
+  ideal = drum.calibration().ideal_correction(drum.spin())
+  expect ideal.front.grams == 0.0 and ideal.back.grams == 0.0
+}
+
 test "trial weights that can't separate the ends are refused" {
   drum = seeded_drum(1)
   one = [front(50.0, 0.0)]
@@ -75,6 +101,7 @@ test "a later spin has to match the calibration" {
   var plain = good_spins().plain
   calibration = good_spins().learn()
   expect calibration.predict(plain[1..], []) fails :wrong_reading_count(:plain)
+  expect calibration.ideal_correction(plain[1..]) fails :wrong_reading_count(:plain)
   plain[2].rpm *= 0.97
   expect calibration.predict(plain, []) fails :wrong_speed(SpinItem { spin: :plain, index: 2 })
 }

@@ -25,6 +25,10 @@ pub type Problem =
   | trial_too_weak(Spin)
   | trials_too_similar
   | bad_weight(Int)
+  | bad_target
+  | bad_bin(Int)
+  | bad_slot(Int)
+  | repeated_slot(Int)
 
 // Returns a sentence for the station's operator or its log.
 export fn Problem.message(self) -> Text {
@@ -45,5 +49,9 @@ export fn Problem.message(self) -> Text {
     :trial_too_weak(spin) => "{spin.title} is too like the plain spin: try a heavier weight"
     :trials_too_similar => "the trials' effects are too similar to tell the drum's ends apart"
     :bad_weight(at) => "weight {at} is out of range"
+    :bad_target => "the target is out of range"
+    :bad_bin(at) => "the mass of bin {at} is out of range"
+    :bad_slot(at) => "the angle of slot {at} is out of range"
+    :repeated_slot(at) => "slot {at} is in the same place as an earlier one"
   }
 }

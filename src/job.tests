@@ -1,0 +1,47 @@
+const slots: [Slot; 4] = [
+  Slot { end: :front, angle: 0.0, is_allowed: true },
+  Slot { end: :front, angle: 180.0, is_allowed: false },
+  Slot { end: :back, angle: 0.0, is_allowed: true },
+  Slot { end: :back, angle: 180.0, is_allowed: true },
+]
+
+const stock: [Bin; 3] = [
+  Bin { grams: 5.0, count: 1 },
+  Bin { grams: 10.0, count: 0 },
+  Bin { grams: 20.0, count: 9 },
+]
+
+fn job() -> Job { Job { slots, stock, max_weights: 2, target: 0.0 } }
+
+test "the choices pair each allowed slot with each bin that isn't empty" {
+  choices = job().choices()
+  expect choices.map(each => (each.slot, each.bin))
+    == [(0, 0), (0, 2), (2, 0), (2, 2), (3, 0), (3, 2)]
+  expect choices[5].weight == Weight { end: :back, angle: 180.0, grams: 20.0 }
+}
+
+test "a weight needs a free slot, one left in its bin and room in the count" {
+  [front_5, front_20, back_5, back_20, _, other_back_20] = job().choices() else panic("six choices")
+  expect job().can_add([front_5], back_20) and job().can_add([front_20], back_20)
+  expect not job().can_add([front_5], front_20)
+  expect not job().can_add([front_5], back_5)
+  expect not job().can_add([front_5, back_20], other_back_20)
+}
+
+test "a slot that's listed twice is refused" {
+  job().check()
+  again = Slot { end: :back, angle: each(180.0, -180.0, 540.0), is_allowed: each(true, false) }
+  expect Job { ..job(), slots: slots[..] + [again] }.check() fails :repeated_slot(4)
+}
+
+test "bad numbers are refused" {
+  expect Job { ..job(), target: each(-1.0, F64.nan()) }.check() fails :bad_target
+
+  bad = each(F64.nan(), F64.infinity())
+  expect Job {
+    ..job(),
+    stock: [stock[0], Bin { grams: each(bad, 0.0, -5.0), count: 1 }],
+  }.check() fails :bad_bin(1)
+
+  expect Job { ..job(), slots: [Slot { ..slots[0], angle: bad }] }.check() fails :bad_slot(0)
+}

@@ -6,4 +6,5 @@ must only panic explicitly
 
 import ./src/calibration
 import ./src/problem
+import ./src/suggestion
 import ./src/wobble

@@ -1,0 +1,61 @@
+// Compares plans quickly. It works in powers, which are squared strengths, to avoid square roots.
+
+import math
+import ./phasor { Phasor }
+import ./wobble { Reading }
+
+// Powers that differ by less than this fraction count as equal. Otherwise rounding could make a
+// useless pair of opposite weights look like a gain.
+const rounding = 1e-12
+
+// Without a penalty, the search would crowd around the quietest plans even when they're all ruled
+// out for making one reading worse. A much larger one shuts out plans that one more weight would
+// mend.
+const excess_penalty = 3.0
+
+// `power` is the total of all the readings', and `excess` is the part that's above their ceilings.
+pub data Score { power: F64, excess: F64, meets_target: Bool }
+
+// Returns how promising a plan is to build on. Lower is better.
+pub fn Score.rank(self) -> F64 { @power + excess_penalty * @excess }
+
+pub type Scorer {
+  // The most power that each reading may end up with.
+  ceilings: List<F64>,
+  target: F64,
+  min_gain: F64,
+  // The score of the best plan so far.
+  pub record: Score,
+}
+
+pub fn Scorer.new(plain: [Reading], target: F64) -> Scorer {
+  power = math.sum_of(plain, reading => reading.wobble.strength.powi(2))
+  Scorer {
+    ceilings: plain.map(reading => max(reading.wobble.strength, target).powi(2) * (1.0 + rounding)),
+    target: target * target * (1.0 + rounding),
+    min_gain: power * rounding,
+    record: Score { power, excess: 0.0, meets_target: false },
+  }
+}
+
+// Scores what remains when a weight's `effect` is added to the vibration that a plan has `left`.
+pub fn Scorer.score(self, left: [Phasor], effect: [Phasor]) -> Score {
+  require left.size == @ceilings.size, effect.size == @ceilings.size
+
+  var score = Score { power: 0.0, excess: 0.0, meets_target: true }
+  for at, ceiling in @ceilings {
+    power = left[at].plus(effect[at]).length_squared()
+    score.power += power
+    if power > ceiling { score.excess += power - ceiling }
+    if power > @target { score.meets_target = false }
+  }
+
+  score
+}
+
+// A plan that meets the target beats one that doesn't, and otherwise the quieter one wins.
+pub fn Scorer.beats_record(self, score: Score) -> Bool {
+  if score.excess > 0.0 { return false }
+  if score.meets_target != @record.meets_target { return score.meets_target }
+  score.power < @record.power - @min_gain
+}

@@ -1,0 +1,120 @@
+import ./drums { Drum, Response, are_alike, back, front, seeded_drum, simple_drum, wobble }
+import ./job { Bin, Slot }
+import ./problem { SpinItem }
+
+// Returns evenly spaced slots, with the front's first.
+fn rings(per_end: Size) -> List<Slot> {
+  List.filled_by(2 * per_end, at => {
+    angle = 360.0 * F64(at % per_end) / F64(per_end)
+    Slot { end: if at < per_end { :front } else { :back }, angle, is_allowed: true }
+  })
+}
+
+fn plenty(sizes: [F64]) -> List<Bin> { sizes.map(grams => Bin { grams, count: 100 }) }
+
+fn Drum.suggestion(
+  self,
+  slots: [Slot],
+  stock: [Bin],
+  max_weights: u32,
+  target: F64 = 0.0,
+) -> Suggestion {
+  suggest(@calibration(), @spin(), Job { slots, stock, max_weights, target })
+}
+
+fn Suggestion.weights(self) -> List<Weight> { weights_of(@placements) }
+
+test "a flaw that one weight cancels gets just that weight" {
+  drum = Drum { ..seeded_drum(each(0..4)), flaws: [front(20.0, 30.0), back(5.0, 270.0)] }
+  suggestion = drum.suggestion(rings(12), plenty([5.0, 10.0, 20.0]), 4)
+  expect suggestion.placements == [
+    Placement { slot: 7, bin: 2, weight: front(20.0, 210.0) },
+    Placement { slot: 15, bin: 0, weight: back(5.0, 90.0) },
+  ]
+
+  expect suggestion.overall_after < 1e-9
+}
+
+test "a weight is split around a slot that isn't allowed" {
+  var slots = rings(6)
+  slots[3].is_allowed = false
+  suggestion = simple_drum([front(10.0, 0.0)]).suggestion(slots, plenty([10.0]), 4, target: 1e-9)
+  expect suggestion.weights() == [front(10.0, 120.0), front(10.0, 240.0)]
+    and suggestion.meets_target
+}
+
+test "the last weight in stock goes where it does the most good" {
+  drum = simple_drum([front(8.0, 0.0), back(11.0, 0.0)])
+  suggestion = drum.suggestion(rings(4), [Bin { grams: 10.0, count: 1 }], 4)
+  expect suggestion.weights() == [back(10.0, 180.0)] and not suggestion.meets_target
+  expect suggestion.overall_before.is_near(F64.sqrt((64.0 + 121.0) / 2.0), 1e-9)
+  expect suggestion.overall_after.is_near(F64.sqrt((64.0 + 1.0) / 2.0), 1e-9)
+}
+
+test "two weights that are each too heavy can work together" {
+  drum = simple_drum([front(5.0, 15.0)])
+  expect drum.suggestion(rings(24), plenty([20.0]), 1).weights() == []
+  expect drum.suggestion(rings(24), plenty([20.0]), 2).overall_after < 0.5
+}
+
+test "nothing is suggested when nothing would help" {
+  drum = simple_drum([front(1.0, 33.0), back(2.0, 71.0)])
+  suggestion = match each(0..5) {
+    0 => drum.suggestion(rings(4), plenty([50.0]), 8)
+    1 => drum.suggestion([], plenty([1.0]), 8)
+    2 => drum.suggestion(rings(4), [], 8)
+    3 => drum.suggestion(rings(4), plenty([1.0]), 0)
+    else => drum.suggestion(rings(4), plenty([1.0]), 8, target: each(2.5, F64.infinity()))
+  }
+
+  expect suggestion.placements == [] and suggestion.overall_after == suggestion.overall_before
+  expect suggestion.predicted == drum.spin().map(reading => reading.wobble)
+}
+
+test "no more weights are added once the target is met" {
+  drum = simple_drum([front(23.0, 0.0)])
+  suggestion = drum.suggestion(rings(36), plenty([3.0, 20.0]), 4, target: 3.5)
+  expect suggestion.weights() == [front(20.0, 180.0)] and suggestion.meets_target
+}
+
+test "a plan that meets the target beats a quieter one that doesn't" {
+  // The weight leaves 10 and 0 if it goes at the back, and 9 and 5 if it goes at the front.
+  var drum = simple_drum([front(50.0, 0.0), back(5.0, 0.0)])
+  drum.responses[0].front = wobble(0.2, 0.0)
+  expect drum.suggestion(rings(2), plenty([5.0]), 1).weights() == [back(5.0, 180.0)]
+  expect drum.suggestion(rings(2), plenty([5.0]), 1, target: 9.5).weights() == [front(5.0, 180.0)]
+}
+
+test "one speed isn't made worse for the sake of the others, unless it stays within the target" {
+  var drum = simple_drum([front(20.0, 0.0)])
+  drum.responses.push(Response { rpm: 600.0, front: wobble(0.1, 0.0), back: wobble(0.0, 0.0) })
+  var plain = drum.spin()
+  plain[2].wobble.strength = 0.6
+
+  // 10 grams leave the slow reading at 0.4, and 20 grams at 1.4.
+  job = Job { slots: rings(2), stock: plenty([10.0, 20.0]), max_weights: 1, target: 0.0 }
+  expect suggest(drum.calibration(), plain, job).weights() == [front(10.0, 180.0)]
+  expect suggest(drum.calibration(), plain, Job { ..job, target: 1.5 }).weights()
+    == [front(20.0, 180.0)]
+}
+
+test "a drum of a real size ends up quiet, and as predicted" {
+  drum = seeded_drum(each(0..3))
+  suggestion = drum.suggestion(rings(24), plenty([2.0, 5.0, 10.0, 20.0, 30.0, 50.0]), 4)
+  expect are_alike(suggestion.predicted, drum.spin(suggestion.weights()))
+
+  // An exhaustive search can do no better than 3.2% on the last of these drums.
+  expect suggestion.overall_after < 0.033 * suggestion.overall_before
+}
+
+test "a bad spin or job is refused" {
+  drum = seeded_drum(1)
+  var plain = drum.spin()
+  job = Job { slots: rings(2), stock: plenty([10.0]), max_weights: 1, target: 0.0 }
+  expect suggest(drum.calibration(), plain, Job { ..job, stock: plenty([-1.0]) }) fails :bad_bin(0)
+  plain[1].wobble.strength = F64.nan()
+  expect suggest(drum.calibration(), plain, job) fails :bad_reading(SpinItem {
+    spin: :plain,
+    index: 1,
+  })
+}

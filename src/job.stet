@@ -23,7 +23,33 @@ pub data Job {
 // say.
 pub data Placement { slot: Size, bin: Size, weight: Weight }
 
+// The placement is a stocked weight in an allowed slot.
+pub spec fn Job.offers(self, placement: Placement) -> Bool {
+  placement.slot < @slots.size
+    and placement.bin < @stock.size
+    and @slots[placement.slot].is_allowed
+    and placement.weight.end == @slots[placement.slot].end
+    and identical(placement.weight.angle, @slots[placement.slot].angle)
+    and identical(placement.weight.grams, @stock[placement.bin].grams)
+}
+
+// The station can really fit all of these weights at once.
+pub spec fn Job.permits(self, plan: [Placement]) -> Bool {
+  plan.size <= @max_weights
+    and every placement in plan { @offers(placement) }
+    and every i in 0..plan.size {
+      every j in 0..i { plan[j].slot < plan[i].slot }
+    }
+    and every bin in 0..@stock.size { plan.count(each => each.bin == bin) <= @stock[bin].count }
+}
+
 pub fn Job.check(self) fails Problem {
+  claim if succeeds {
+    every i in 0..@slots.size {
+      every j in 0..i { not is_same_place(@slots[j], @slots[i]) }
+    }
+  }
+
   if not @target >= 0.0 { fail :bad_target }
   if @stock.find_where(bin => not is_grams_in_range(bin.grams)) is some(at) { fail :bad_bin(at) }
   for at, slot in @slots {
@@ -40,6 +66,8 @@ fn is_same_place(a: Slot, b: Slot) -> Bool {
 
 // Returns every way to fit a single weight.
 pub fn Job.choices(self) -> List<Placement> {
+  claim every choice in result { @offers(choice) }
+
   var choices = List<Placement>()
   for slot, place in @slots {
     if not place.is_allowed { continue }
@@ -60,4 +88,13 @@ pub fn Job.can_add(self, fitted: [Placement], next: Placement) -> Bool {
   fitted.size < @max_weights
     and fitted.all(other => other.slot != next.slot)
     and fitted.count(other => other.bin == next.bin) < @stock[next.bin].count
+}
+
+// Returns the plan with one more weight, keeping them in the order of their slots.
+pub fn Job.extended(self, plan: [Placement], next: Placement) -> List<Placement> {
+  proved require @permits(plan) and @offers(next) and @can_add(plan, next)
+  claim @permits(result) and result.size == plan.size + 1
+
+  at = plan.find_where(other => other.slot > next.slot) else plan.size
+  plan[..at] + [next] + plan[at..]
 }

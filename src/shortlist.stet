@@ -15,11 +15,17 @@ pub type Shortlist {
 
 pub fn Shortlist.new(width: Size) -> Shortlist { Shortlist { width } }
 
+pub spec fn Shortlist.plans(self) -> [List<Placement>] { @entries.map(entry => entry.plan) }
+
 // Tests whether a plan of this rank could make the list. Lower ranks are better.
 pub fn Shortlist.wants(self, rank: F64) -> Bool { rank < @cutoff }
 
 // The plan's weights have to be in the order of their slots.
 pub fn Shortlist.offer(edit self, take plan: List<Placement>, rank: F64) {
+  claim every kept in @plans() {
+    identical(kept, plan) or any earlier in (old self).plans() { identical(kept, earlier) }
+  }
+
   key = plan.map(placement => (placement.slot, placement.bin))
   if @seen.has(key) { return }
   @seen.add(key)

@@ -33,6 +33,8 @@ const beam_width = 5000
 // suggests none.
 export fn suggest(calibration: Calibration, plain: [Reading], job: Job) -> Suggestion
     fails Problem {
+  claim if succeeds { job.permits(result.placements) }
+
   calibration.check_plain_spin(plain)
   job.check()
   Search { calibration, plain, job }.run(beam_width)
@@ -41,6 +43,8 @@ export fn suggest(calibration: Calibration, plain: [Reading], job: Job) -> Sugge
 type Search { calibration: read Calibration, plain: [Reading], job: Job }
 
 fn Search.run(self, width: Size) -> Suggestion {
+  claim @job.permits(result.placements)
+
   choices = @job.choices()
   effects = choices.map(choice => @calibration.effects([choice.weight]))
   var best = @assess([])
@@ -48,16 +52,25 @@ fn Search.run(self, width: Size) -> Suggestion {
   var plans: List<List<Placement>> = [[]]
 
   while not plans.is_empty() and not best.meets_target {
+    invariant @job.permits(best.placements)
+    invariant every plan in plans { @job.permits(plan) }
+
     var shortlist = Shortlist(width)
     for plan in plans {
+      invariant @job.permits(best.placements)
+      invariant every kept in shortlist.plans() { @job.permits(kept) }
+
       left = @calibration.wobbles_with(@plain, weights_of(plan)).map(wobble => wobble.phasor())
       for at, choice in choices {
+        invariant @job.permits(best.placements)
+        invariant every kept in shortlist.plans() { @job.permits(kept) }
+
         score = scorer.score(left, effects[at])
         may_win = scorer.beats_record(score)
         if not (may_win or shortlist.wants(score.rank())) { continue }
         if not @job.can_add(plan, choice) { continue }
 
-        longer = with_placement(plan, choice)
+        longer = @job.extended(plan, choice)
         if may_win and @assess_if_helpful(longer) is some(better) {
           best = better
           scorer.record = score
@@ -71,11 +84,6 @@ fn Search.run(self, width: Size) -> Suggestion {
   }
 
   best
-}
-
-fn with_placement(plan: [Placement], next: Placement) -> List<Placement> {
-  at = plan.find_where(other => other.slot > next.slot) else plan.size
-  plan[..at] + [next] + plan[at..]
 }
 
 fn weights_of(plan: [Placement]) -> List<Weight> { plan.map(placement => placement.weight) }

@@ -6,7 +6,7 @@ import ./phasor { Phasor, project }
 import ./problem { Problem, Spin, SpinItem }
 import ./similarity
 import ./weight { Unbalance, Weight }
-import ./wobble { Reading, Wobble }
+import ./wobble { Reading, Wobble, wobbles_of }
 
 // A spin with trial weights on the drum. `weights` has all that the plain spin didn't, including
 // any that were left on from the other trial.
@@ -71,10 +71,14 @@ fn check_readings(spin: Spin, readings: [Reading], speeds: [F64], tolerance: F64
   if readings.size != speeds.size { fail :wrong_reading_count(spin) }
   for index, reading in readings {
     if not reading.is_in_range() { fail :bad_reading(SpinItem { spin, index }) }
-    if (reading.rpm - speeds[index]).abs() > tolerance * speeds[index] {
+    if not is_at_speed(reading, speeds[index], tolerance) {
       fail :wrong_speed(SpinItem { spin, index })
     }
   }
+}
+
+fn is_at_speed(reading: Reading, rpm: F64, tolerance: F64) -> Bool {
+  (reading.rpm - rpm).abs() <= tolerance * rpm
 }
 
 fn check_trial_weights(spin: Spin, weights: [Weight]) fails Problem {
@@ -102,6 +106,10 @@ fn total_grams(weights: [Weight]) -> F64 { math.sum_of(weights, weight => weight
 // Predicts each of a drum's readings once `weights` have been added to it.
 export fn Calibration.predict(self, plain: [Reading], weights: [Weight]) -> List<Wobble>
     fails Problem {
+  claim if succeeds {
+    @accepts(plain) and identical(result, @wobbles_with(plain, weights))
+  }
+
   @check_plain_spin(plain)
   if weights.find_where(weight => not weight.is_in_range()) is some(at) { fail :bad_weight(at) }
   @wobbles_with(plain, weights)
@@ -129,7 +137,18 @@ export fn Calibration.ideal_correction(self, plain: [Reading]) -> Correction fai
   }
 }
 
+pub spec fn Calibration.reading_count(self) -> Int { @influences.size }
+
+// The spin has a usable reading for each of the calibration's, at the same speed.
+pub spec fn Calibration.accepts(self, plain: [Reading]) -> Bool {
+  plain.size == @influences.size and every at, influence in @influences {
+    plain[at].is_in_range() and is_at_speed(plain[at], influence.rpm, @speed_tolerance)
+  }
+}
+
 pub fn Calibration.check_plain_spin(self, plain: [Reading]) fails Problem {
+  claim succeeds == @accepts(plain)
+
   check_readings(:plain, plain, @influences.map(influence => influence.rpm), @speed_tolerance)
 }
 
@@ -141,6 +160,8 @@ pub fn Calibration.effects(self, weights: [Weight]) -> List<Phasor> {
 
 pub fn Calibration.wobbles_with(self, plain: [Reading], weights: [Weight]) -> List<Wobble> {
   require plain.size == @influences.size
+
+  if weights.is_empty() { return wobbles_of(plain) }
 
   effects = @effects(weights)
   List.filled_by(plain.size, at => {

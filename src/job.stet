@@ -43,12 +43,17 @@ pub spec fn Job.permits(self, plan: [Placement]) -> Bool {
     and every bin in 0..@stock.size { plan.count(each => each.bin == bin) <= @stock[bin].count }
 }
 
-pub fn Job.check(self) fails Problem {
-  claim if succeeds {
-    every i in 0..@slots.size {
+pub spec fn Job.is_valid(self) -> Bool {
+  @target >= 0.0
+    and every bin in @stock { is_grams_in_range(bin.grams) }
+    and every slot in @slots { slot.angle.is_finite() }
+    and every i in 0..@slots.size {
       every j in 0..i { not is_same_place(@slots[j], @slots[i]) }
     }
-  }
+}
+
+pub fn Job.check(self) fails Problem {
+  claim succeeds == @is_valid()
 
   if not @target >= 0.0 { fail :bad_target }
   if @stock.find_where(bin => not is_grams_in_range(bin.grams)) is some(at) { fail :bad_bin(at) }
@@ -60,7 +65,7 @@ pub fn Job.check(self) fails Problem {
   }
 }
 
-fn is_same_place(a: Slot, b: Slot) -> Bool {
+pub fn is_same_place(a: Slot, b: Slot) -> Bool {
   a.end == b.end and a.angle.floor_mod(360.0) == b.angle.floor_mod(360.0)
 }
 

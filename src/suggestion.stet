@@ -6,11 +6,11 @@
 
 import math
 import ./calibration { Calibration }
-import ./job { Job, Placement }
+import ./job { Job, Placement, is_same_place }
 import ./problem { Problem }
 import ./shortlist { Shortlist }
 import ./weight { Weight }
-import ./wobble { Reading, Wobble }
+import ./wobble { Reading, Wobble, wobbles_of }
 import ./scorer { Scorer }
 
 pub data Suggestion {
@@ -25,6 +25,35 @@ pub data Suggestion {
   meets_target: Bool,
 }
 
+// The suggestion's figures are those of its own weights.
+spec fn describes(
+  suggestion: Suggestion,
+  calibration: Calibration,
+  plain: [Reading],
+  target: F64,
+) -> Bool {
+  plain.size == calibration.reading_count()
+    and identical(
+      suggestion.predicted,
+      calibration.wobbles_with(plain, weights_of(suggestion.placements)),
+    )
+    and identical(suggestion.overall_before, overall(wobbles_of(plain)))
+    and identical(suggestion.overall_after, overall(suggestion.predicted))
+    and suggestion.meets_target
+      == every wobble in suggestion.predicted { wobble.strength <= target }
+}
+
+// Either it adds nothing and nothing changes, or the drum is quieter overall and no reading rises
+// above the target.
+spec fn is_no_worse(suggestion: Suggestion, plain: [Reading], target: F64) -> Bool {
+  if suggestion.predicted.size != plain.size { return false }
+  if suggestion.placements.is_empty() { return identical(suggestion.predicted, wobbles_of(plain)) }
+
+  suggestion.overall_after < suggestion.overall_before and every at, after in suggestion.predicted {
+    after.strength <= plain[at].wobble.strength or after.strength <= target
+  }
+}
+
 // How many plans each round keeps. The time taken is in proportion to it.
 const beam_width = 5000
 
@@ -33,7 +62,24 @@ const beam_width = 5000
 // suggests none.
 export fn suggest(calibration: Calibration, plain: [Reading], job: Job) -> Suggestion
     fails Problem {
+  // The station can fit the weights, and no two of them are in the same place.
   claim if succeeds { job.permits(result.placements) }
+  claim if succeeds {
+    every i in 0..result.placements.size {
+      every j in 0..i {
+        not is_same_place(
+          job.slots[result.placements[j].slot],
+          job.slots[result.placements[i].slot],
+        )
+      }
+    }
+  }
+
+  claim if succeeds { describes(result, calibration, plain, job.target) }
+  claim if succeeds { is_no_worse(result, plain, job.target) }
+
+  // It only refuses bad input.
+  claim succeeds == (calibration.accepts(plain) and job.is_valid())
 
   calibration.check_plain_spin(plain)
   job.check()
@@ -41,9 +87,16 @@ export fn suggest(calibration: Calibration, plain: [Reading], job: Job) -> Sugge
 }
 
 type Search { calibration: read Calibration, plain: [Reading], job: Job }
+  claim @plain.size == @calibration.reading_count()
+
+spec fn Search.is_sound(self, suggestion: Suggestion) -> Bool {
+  @job.permits(suggestion.placements)
+    and describes(suggestion, @calibration, @plain, @job.target)
+    and is_no_worse(suggestion, @plain, @job.target)
+}
 
 fn Search.run(self, width: Size) -> Suggestion {
-  claim @job.permits(result.placements)
+  claim @is_sound(result)
 
   choices = @job.choices()
   effects = choices.map(choice => @calibration.effects([choice.weight]))
@@ -52,17 +105,17 @@ fn Search.run(self, width: Size) -> Suggestion {
   var plans: List<List<Placement>> = [[]]
 
   while not plans.is_empty() and not best.meets_target {
-    invariant @job.permits(best.placements)
+    invariant @is_sound(best)
     invariant every plan in plans { @job.permits(plan) }
 
     var shortlist = Shortlist(width)
     for plan in plans {
-      invariant @job.permits(best.placements)
+      invariant @is_sound(best)
       invariant every kept in shortlist.plans() { @job.permits(kept) }
 
       left = @calibration.wobbles_with(@plain, weights_of(plan)).map(wobble => wobble.phasor())
       for at, choice in choices {
-        invariant @job.permits(best.placements)
+        invariant @is_sound(best)
         invariant every kept in shortlist.plans() { @job.permits(kept) }
 
         score = scorer.score(left, effects[at])
@@ -90,6 +143,9 @@ fn weights_of(plan: [Placement]) -> List<Weight> { plan.map(placement => placeme
 
 // A score is only an estimate, so a plan has to pass on the very numbers that the station will see.
 fn Search.assess_if_helpful(self, plan: [Placement]) -> Suggestion? {
+  proved require @job.permits(plan) and not plan.is_empty()
+  claim if result is some(helpful) { @is_sound(helpful) }
+
   suggestion = @assess(plan)
   for at, after in suggestion.predicted {
     if not (after.strength <= @plain[at].wobble.strength or after.strength <= @job.target) {
@@ -101,11 +157,13 @@ fn Search.assess_if_helpful(self, plan: [Placement]) -> Suggestion? {
 }
 
 fn Search.assess(self, plan: [Placement]) -> Suggestion {
+  claim identical(result.placements, plan) and describes(result, @calibration, @plain, @job.target)
+
   predicted = @calibration.wobbles_with(@plain, weights_of(plan))
   Suggestion {
     placements: plan,
     predicted,
-    overall_before: overall(@plain.map(reading => reading.wobble)),
+    overall_before: overall(wobbles_of(@plain)),
     overall_after: overall(predicted),
     meets_target: predicted.all(wobble => wobble.strength <= @job.target),
   }

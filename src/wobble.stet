@@ -18,6 +18,8 @@ pub fn Wobble.of(phasor: Phasor) -> Wobble {
 
 pub fn Wobble.phasor(self) -> Phasor { Phasor.polar(@strength, @angle) }
 
+pub fn wobbles_of(readings: [Reading]) -> List<Wobble> { readings.map(reading => reading.wobble) }
+
 pub fn Reading.is_in_range(self) -> Bool {
   0.0 < @rpm <= F64.max_value()
     and 0.0 <= @wobble.strength <= max_strength

@@ -30,6 +30,8 @@ pub fn check_distinct(plain: [Reading], first: [Reading], second: [Reading], rep
 }
 
 fn estimate(readings: [Reading], plain: [Reading], repeatability: F64) -> Estimate {
+  require readings.size == plain.size
+
   variance = math.sum_of_pairs(readings, plain, (reading, base) => {
     // An unbalance's force goes with the square of the speed, so 1% faster is 2% stronger.
     drift = repeatability + 2.0 * (reading.rpm / base.rpm - 1.0).abs()
@@ -43,12 +45,16 @@ fn estimate(readings: [Reading], plain: [Reading], repeatability: F64) -> Estima
 }
 
 fn differ(a: Estimate, b: Estimate) -> Bool {
+  require a.wobbles.size == b.wobbles.size
+
   norm(difference(a.wobbles, b.wobbles)) > margin * (a.doubt + b.doubt)
 }
 
 // Tests that `trial` did something that `other` couldn't have, with its weights scaled and turned.
 // If it didn't, the two spins may differ plenty and still not say which end is out of balance.
 fn shows_more(base: Estimate, trial: Estimate, other: Estimate) -> Bool {
+  require trial.wobbles.size == base.wobbles.size, other.wobbles.size == base.wobbles.size
+
   change = difference(trial.wobbles, base.wobbles)
   shared = project(change, difference(other.wobbles, base.wobbles))
 

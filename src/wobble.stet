@@ -47,8 +47,8 @@ export fn measure(samples: [F64], sample_rate: F64, marks: [F64]) -> Reading fai
   if not 0.0 < sample_rate <= max_sample_rate { fail :bad_sample_rate }
   if samples.find_where(x => not x.abs() <= max_sample) is some(at) { fail :bad_sample(at) }
 
-  turns = find_turns(marks, samples.size)
-  wobbles = turns.map(turn => fit_turn(samples, turn))
+  turns = find_turns(samples, marks)
+  wobbles = turns.map(fit_turn)
   count = F64(turns.size)
 
   var total = Phasor {}
@@ -62,19 +62,26 @@ export fn measure(samples: [F64], sample_rate: F64, marks: [F64]) -> Reading fai
   }
 }
 
-// The time from one mark to the next, counted in samples.
-type Turn { start: F64, end: F64, length: F64 }
+// The samples from one mark to the next. `lead` is the time from the mark to the first of them, and
+// `length` is the time between the marks. Both are counted in samples.
+type Turn { samples: [F64], lead: F64, length: F64 }
 
-fn find_turns(marks: [F64], sample_count: Size) -> List<Turn> fails Problem {
+fn find_turns(samples: [F64], marks: [F64]) -> List<Turn> fails Problem {
   if marks.size < min_marks { fail :too_few_marks }
-  for at, mark in marks {
-    if not 0.0 <= mark <= F64(sample_count) { fail :bad_mark(at) }
-    if at > 0 and mark <= marks[at - 1] { fail :bad_mark(at) }
-  }
+  if marks[0] < 0.0 { fail :bad_mark(0) }
 
-  turns = List.filled_by(marks.size - 1, at => {
-    Turn { start: marks[at], end: marks[at + 1], length: marks[at + 1] - marks[at] }
-  })
+  var turns = List<Turn>()
+  for at in 1..marks.size {
+    (start, end) = (marks[at - 1], marks[at])
+    first = start.ceil().to_int(0, samples.size) else fail :bad_mark(at - 1)
+    past = end.ceil().to_int(first, samples.size) else fail :bad_mark(at)
+    if end <= start { fail :bad_mark(at) }
+    turns.push(Turn {
+      samples: samples[first..past],
+      lead: F64(first) - start,
+      length: end - start,
+    })
+  }
 
   median = turns.sorted_by(turn => turn.length)[turns.size / 2].length
   for at, turn in turns {
@@ -89,17 +96,15 @@ fn find_turns(marks: [F64], sample_count: Size) -> List<Turn> fails Problem {
 
 // Fits `offset + a cos(angle) + b sin(angle)` to a turn by least squares, and returns a + bi. A
 // Fourier sum would let the offset leak in, since a turn is seldom a whole number of samples.
-fn fit_turn(samples: [F64], turn: Turn) -> Phasor {
-  first = turn.start.ceil().to_int(0, samples.size) else panic("marks are inside the recording")
-  end = turn.end.ceil().to_int(first, samples.size) else panic("marks are in order")
-  count = F64(end - first)
-  offset = math.sum(samples[first..end]) / count
+fn fit_turn(turn: Turn) -> Phasor {
+  count = F64(turn.samples.size)
+  offset = math.sum(turn.samples) / count
 
   // Each is a sum of products of c (the cosine), s (the sine) and x (the sample).
   var c = 0.0, s = 0.0, cc = 0.0, cs = 0.0, ss = 0.0, xc = 0.0, xs = 0.0
-  for at in first..end {
-    angle = tau * (F64(at) - turn.start) / turn.length
-    (cosine, sine, x) = (angle.cos(), angle.sin(), samples[at] - offset)
+  for at, sample in turn.samples {
+    angle = tau * (turn.lead + F64(at)) / turn.length
+    (cosine, sine, x) = (angle.cos(), angle.sin(), sample - offset)
     c += cosine
     s += sine
     cc += cosine * cosine

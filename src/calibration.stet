@@ -36,6 +36,15 @@ export fn Calibration.learn(
   second: Trial,
   tolerances: Tolerances,
 ) -> Calibration fails Problem {
+  claim if succeeds { are_independent(first.weights, second.weights) }
+  claim if succeeds {
+    similarity.are_distinct(plain, first.readings, second.readings, tolerances.repeatability)
+  }
+
+  claim if succeeds {
+    similarity.none_repeats(plain, first.readings, second.readings)
+  }
+
   if not (0.0 < tolerances.speed < 1.0 and 0.0 < tolerances.repeatability < 1.0) {
     fail :bad_tolerances
   }

@@ -44,7 +44,22 @@ pub fn Phasor.degrees(self) -> F64 {
 
 // The rest treats a list of phasors, one for each reading, as a vector.
 
-pub fn norm(vector: [Phasor]) -> F64 { math.sum_of(vector, item => item.length_squared()).sqrt() }
+pub fn norm(vector: [Phasor]) -> F64 {
+  claim if result > 0.0 {
+    any item in vector { item.length_squared() > 0.0 }
+  }
+
+  var total = 0.0
+  for at, item in vector {
+    invariant if total > 0.0 {
+      any done in vector[..at] { done.length_squared() > 0.0 }
+    }
+
+    total += item.length_squared()
+  }
+
+  total.sqrt()
+}
 
 pub fn difference(a: [Phasor], b: [Phasor]) -> List<Phasor> {
   require a.size == b.size

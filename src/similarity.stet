@@ -13,10 +13,41 @@ const min_doubt = 1e-30
 
 // A spin's readings, and how far from the truth they may be, taken together.
 type Estimate { wobbles: List<Phasor>, doubt: F64 }
+  claim not @doubt < 0.0
+
+// No two of the spins have the same strengths and angles, whatever their speeds and uncertainties.
+pub spec fn none_repeats(plain: [Reading], first: [Reading], second: [Reading]) -> Bool {
+  not repeats(first, plain) and not repeats(second, plain) and not repeats(first, second)
+}
+
+spec fn repeats(a: [Reading], b: [Reading]) -> Bool {
+  a.size == b.size and every at, reading in a { identical(reading.wobble, b[at].wobble) }
+}
+
+// Each pair of spins differs, and each trial shows something that the other doesn't.
+pub spec fn are_distinct(
+  plain: [Reading],
+  first: [Reading],
+  second: [Reading],
+  repeatability: F64,
+) -> Bool {
+  if first.size != plain.size or second.size != plain.size { return false }
+
+  base = estimate(plain, plain, repeatability)
+  one = estimate(first, plain, repeatability)
+  two = estimate(second, plain, repeatability)
+  differ(one, base)
+    and differ(two, base)
+    and differ(one, two)
+    and shows_more(base, one, two)
+    and shows_more(base, two, one)
+}
 
 pub fn check_distinct(plain: [Reading], first: [Reading], second: [Reading], repeatability: F64)
     fails Problem {
   require first.size == plain.size, second.size == plain.size
+  claim succeeds == are_distinct(plain, first, second, repeatability)
+  claim if succeeds { none_repeats(plain, first, second) }
 
   base = estimate(plain, plain, repeatability)
   one = estimate(first, plain, repeatability)
@@ -46,6 +77,7 @@ fn estimate(readings: [Reading], plain: [Reading], repeatability: F64) -> Estima
 
 fn differ(a: Estimate, b: Estimate) -> Bool {
   require a.wobbles.size == b.wobbles.size
+  claim if result { not identical(a.wobbles, b.wobbles) }
 
   norm(difference(a.wobbles, b.wobbles)) > margin * (a.doubt + b.doubt)
 }

@@ -11,3 +11,6 @@ compile() {
 
 compile station
 dist/station
+
+compile tests
+dist/tests

@@ -1,0 +1,182 @@
+// Tests the built library from C, from raw samples through to a spin with the suggested weights on.
+#include <math.h>
+#include <stdio.h>
+#include <stdlib.h>
+#include <string.h>
+#include <time.h>
+#include "balance.h"
+#include "rig.h"
+
+#define EXPECT(condition) \
+  do { \
+    if (!(condition)) { \
+      fprintf(stderr, "%s:%d: failed: %s\n", __FILE__, __LINE__, #condition); \
+      exit(1); \
+    } \
+  } while (0)
+
+enum { MAX_SPEEDS = 12, MAX_SLOTS = 144 };
+typedef struct { balance_Reading readings[MAX_SPEEDS * RIG_ENDS]; size_t count; } Spin;
+
+static balance_ReadingSlice readings_of(const Spin *spin) {
+  return (balance_ReadingSlice){spin->readings, spin->count};
+}
+
+static double seconds(void) { return (double)clock() / CLOCKS_PER_SEC; }
+
+static Spin spin(int speeds) {
+  static Recording recording;
+  Spin result = {.count = 0};
+  for (int speed = 0; speed < speeds; speed++) {
+    rig_spin(600 + 800.0 * speed / (speeds - 1), &recording);
+    for (int sensor = 0; sensor < RIG_ENDS; sensor++) {
+      balance_ReadingOrProblem reading =
+          balance_measure((balance_F64Slice){recording.samples[sensor], RIG_SAMPLES}, RIG_SAMPLE_RATE,
+                          (balance_F64Slice){recording.marks, recording.mark_count});
+      EXPECT(reading.kind == balance_ReadingOrProblem_ok);
+      result.readings[result.count++] = reading.ok;
+    }
+  }
+  return result;
+}
+
+// Calibrates with trials that claim 50 g at each end, while `real_grams` are really on the drum.
+static balance_CalibrationOrProblem calibrate(int speeds, double real_grams) {
+  rig_load_drum(99);
+  rig_add_mass(RIG_FRONT, 100, 30);
+  Spin plain = spin(speeds), spins[RIG_ENDS];
+  balance_Weight weights[RIG_ENDS];
+  balance_Trial trials[RIG_ENDS];
+  for (int end = 0; end < RIG_ENDS; end++) {
+    weights[end] = (balance_Weight){.end = end, .angle = 45, .grams = 50};
+    rig_add_mass(end, 45, real_grams);
+    spins[end] = spin(speeds);
+    rig_add_mass(end, 45, -real_grams);
+    trials[end] = (balance_Trial){.weights = {&weights[end], 1}, .readings = readings_of(&spins[end])};
+  }
+
+  balance_Tolerances tolerances = balance_default_tolerances();
+  return balance_Calibration_learn(readings_of(&plain), &trials[0], &trials[1], &tolerances);
+}
+
+static balance_SlotSlice rings(int per_end) {
+  static balance_Slot slots[MAX_SLOTS];
+  for (int at = 0; at < 2 * per_end; at++) {
+    slots[at] = (balance_Slot){.end = at / per_end, .angle = 360.0 * (at % per_end) / per_end, .is_allowed = true};
+  }
+  return (balance_SlotSlice){slots, 2 * per_end};
+}
+
+static const balance_Bin stock[] = {{2, 99}, {5, 99}, {10, 99}, {20, 99}, {30, 99}, {50, 99},
+                                    {1, 99}, {3, 99}, {7, 99},  {15, 99}, {25, 99}, {40, 99}};
+
+// Balances a drum, and checks that it then runs as predicted. Returns the seconds that choosing took.
+static double balance_drum(const balance_Calibration *calibration, int speeds, unsigned seed, const balance_Job *job) {
+  rig_load_drum(seed);
+  rig_add_mass(RIG_FRONT, seed * 71, 10 + seed * 37 % 50);
+  rig_add_mass(RIG_BACK, seed * 113, 10 + seed * 23 % 50);
+  Spin before = spin(speeds);
+
+  double start = seconds();
+  balance_SuggestionOrProblem suggested = balance_suggest(calibration, readings_of(&before), job);
+  double elapsed = seconds() - start;
+  EXPECT(suggested.kind == balance_SuggestionOrProblem_ok);
+  balance_Suggestion suggestion = suggested.ok;
+  EXPECT(suggestion.overall_after < 0.1 * suggestion.overall_before);
+
+  balance_Weight weights[MAX_SLOTS];
+  for (size_t at = 0; at < suggestion.placements.size; at++) {
+    balance_Placement placement = suggestion.placements.data[at];
+    balance_Slot slot = job->slots.data[placement.slot];
+    rig_add_mass(slot.end, slot.angle, job->stock.data[placement.bin].grams);
+    weights[at] = placement.weight;
+  }
+
+  balance_WobbleListOrProblem predicted = balance_Calibration_predict(
+      calibration, readings_of(&before), (balance_WeightSlice){weights, suggestion.placements.size});
+  EXPECT(predicted.kind == balance_WobbleListOrProblem_ok);
+
+  Spin after = spin(speeds);
+  for (size_t at = 0; at < after.count; at++) {
+    EXPECT(predicted.ok.data[at].strength == suggestion.predicted.data[at].strength);
+    EXPECT(fabs(after.readings[at].wobble.strength - suggestion.predicted.data[at].strength) < 0.1);
+  }
+
+  balance_drop_WobbleList(&predicted.ok);
+  balance_drop_Suggestion(&suggestion);
+  return elapsed;
+}
+
+static void test_one_calibration_balances_many_drums(const balance_Calibration *calibration) {
+  balance_Job job = {.slots = rings(24), .stock = {stock, 6}, .max_weights = 4, .target = 0};
+  double elapsed = 0;
+  for (unsigned seed = 1; seed <= 20; seed++) elapsed += balance_drum(calibration, 3, seed, &job);
+  printf("48 slots, 6 sizes, 6 readings, 4 weights: %.3f s\n", elapsed / 20);
+}
+
+static void test_ideal_correction(const balance_Calibration *calibration) {
+  rig_load_drum(5);
+  rig_add_mass(RIG_BACK, 30, 25);
+  Spin plain = spin(3);
+  balance_CorrectionOrProblem ideal = balance_Calibration_ideal_correction(calibration, readings_of(&plain));
+  EXPECT(ideal.kind == balance_CorrectionOrProblem_ok && ideal.ok.front.grams < 0.5);
+  EXPECT(fabs(ideal.ok.back.grams - 25) < 0.5 && fabs(ideal.ok.back.angle - 210) < 1);
+}
+
+static void test_forgotten_trial_weight(void) {
+  balance_CalibrationOrProblem learned = calibrate(3, 0);
+  EXPECT(learned.kind == balance_CalibrationOrProblem_failed);
+  EXPECT(learned.failed.kind == balance_Problem_trial_too_weak);
+
+  const char *expected = "the first trial is too like the plain spin: try a heavier weight";
+  balance_Text message = balance_Problem_message(&learned.failed);
+  EXPECT(message.size == strlen(expected) && memcmp(message.data, expected, message.size) == 0);
+  balance_drop_Text(&message);
+}
+
+static void test_bad_arguments(const balance_Calibration *calibration) {
+  balance_F64Slice nothing = {NULL, 0};
+  balance_ReadingOrProblem reading = balance_measure(nothing, 1000, nothing);
+  EXPECT(reading.kind == balance_ReadingOrProblem_failed && reading.failed.kind == balance_Problem_too_few_marks);
+
+  // An end that's neither front nor back stops the call, which balance_TRY turns into a status.
+  Spin plain = spin(3);
+  balance_Slot slot = {.end = 7, .angle = 0, .is_allowed = true};
+  balance_Job job = {.slots = {&slot, 1}, .stock = {stock, 1}, .max_weights = 1, .target = 0};
+  EXPECT(balance_TRY(NULL, balance_suggest(calibration, readings_of(&plain), &job)) != balance_RETURNED);
+}
+
+static void test_long_recording(void) {
+  enum { RATE = 50000, SAMPLES = 200 * RATE, PERIOD = 2500, MARKS = SAMPLES / PERIOD + 1 };
+  static double samples[SAMPLES], marks[MARKS];
+  for (int at = 0; at < SAMPLES; at++) samples[at] = 1000 + 2 * sin(2 * M_PI * at / PERIOD);
+  for (int at = 0; at < MARKS; at++) marks[at] = at * PERIOD;
+
+  double start = seconds();
+  balance_ReadingOrProblem reading =
+      balance_measure((balance_F64Slice){samples, SAMPLES}, RATE, (balance_F64Slice){marks, MARKS});
+  printf("%d samples: %.3f s\n", SAMPLES, seconds() - start);
+  EXPECT(reading.kind == balance_ReadingOrProblem_ok && reading.ok.rpm == 1200);
+  EXPECT(fabs(reading.ok.wobble.strength - 2) < 1e-9 && fabs(reading.ok.wobble.angle - 90) < 1e-9);
+}
+
+static void test_large_job(void) {
+  balance_CalibrationOrProblem learned = calibrate(MAX_SPEEDS, 50);
+  EXPECT(learned.kind == balance_CalibrationOrProblem_ok);
+  balance_Job job = {.slots = rings(MAX_SLOTS / 2), .stock = {stock, 12}, .max_weights = 12, .target = 0};
+  printf("144 slots, 12 sizes, 24 readings, 12 weights: %.3f s\n", balance_drum(&learned.ok, MAX_SPEEDS, 1, &job));
+  balance_drop_Calibration(&learned.ok);
+}
+
+int main(void) {
+  balance_CalibrationOrProblem learned = calibrate(3, 50);
+  EXPECT(learned.kind == balance_CalibrationOrProblem_ok);
+  test_one_calibration_balances_many_drums(&learned.ok);
+  test_ideal_correction(&learned.ok);
+  test_bad_arguments(&learned.ok);
+  balance_drop_Calibration(&learned.ok);
+
+  test_forgotten_trial_weight();
+  test_long_recording();
+  test_large_job();
+}

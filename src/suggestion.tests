@@ -118,3 +118,48 @@ test "a bad spin or job is refused" {
     index: 1,
   })
 }
+
+test "the answer is the same in any unit, up to the ends of the ranges" {
+  (unit, gram) = (each(1e-25, 1.0, 1e28), each(1e-6, 1.0, 1e4))
+  var drum = Drum { ..seeded_drum(1), flaws: [front(20.0 * gram, 30.0), back(5.0 * gram, 270.0)] }
+  for edit response in drum.responses {
+    response.front.strength *= unit / gram
+    response.back.strength *= unit / gram
+  }
+
+  calibration = drum.learn([front(50.0 * gram, 0.0)], [back(50.0 * gram, 0.0)])
+  job = Job {
+    slots: rings(12),
+    stock: plenty([5.0 * gram, 20.0 * gram]),
+    max_weights: 3,
+    target: 0.0,
+  }
+
+  weights = suggest(calibration, drum.spin(), job).weights()
+  expect weights == [front(20.0 * gram, 210.0), back(5.0 * gram, 90.0)]
+  expect (calibration.ideal_correction(drum.spin()).front.grams / gram).is_near(20.0, 1e-9)
+}
+
+test "any spin is refused or gets finite numbers" (first: Wobble, second: Wobble, grams: F64) {
+  drum = simple_drum([])
+  var plain = drum.spin()
+  (plain[0].wobble, plain[1].wobble) = (first, second)
+  job = Job { slots: rings(3), stock: plenty([each(grams, 1.0)]), max_weights: 3, target: 0.0 }
+  suggestion = suggest(drum.calibration(), plain, job) catch _ { return }
+  expect suggestion.overall_after <= suggestion.overall_before < F64.infinity()
+  expect suggestion.predicted.all(each => each.strength.is_finite() and each.angle.is_finite())
+}
+
+test "with a third of the slots blocked, the beam comes close to a search of every plan" {
+  set_time_limit(120s)
+  drum = seeded_drum(each(0..8))
+  var slots = rings(18)
+  for at, edit slot in slots { slot.is_allowed = at % 18 >= 6 }
+
+  job = Job { slots, stock: plenty([5.0, 15.0, 40.0]), max_weights: 4, target: 0.0 }
+  found = suggest(drum.calibration(), drum.spin(), job)
+
+  // There are 54,648 plans of three weights, so this beam drops none that it could build on.
+  best = Search { calibration: drum.calibration(), plain: drum.spin(), job }.run(60_000)
+  expect found.overall_after - best.overall_after <= 0.01 * found.overall_before
+}

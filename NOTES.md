@@ -17,3 +17,25 @@
 5. Trial spins that are too similar to tell apart are refused.
 6. The strength and angle are those of the once-per-turn wobble. A broken recording is refused.
 7. Bad numbers from the station get a refusal, and never crash it.
+
+## Other rules that a user would notice
+- A recording needs two whole turns, each at least three samples long. Samples outside the marks aren't
+  used, though they have to be in range.
+- A turn that differs from the median turn by more than 10% and one sample is refused, as a missed mark,
+  a doubled mark or an unsteady speed.
+- The station has to filter out vibration above half its sample rate, and let its sensors settle. A
+  steady offset does no harm, but one that drifts reads as a little wobble.
+- A spin has at least two readings. Each has to be within the speed tolerance, 2% by default, of the
+  same reading in the calibration's plain spin. Readings aren't rescaled for a difference in speed.
+- There are exactly two trials. Their weights can be any mass at any angle, and needn't be stocked.
+- Trial weights are refused if both trials share them between the ends in nearly the same way, or if
+  one trial's nearly cancel out.
+- All the slots and trial weights at one end are taken to be at the same radius.
+- Every reading counts equally in the overall figure. To make one count for more, scale its strength
+  and its uncertainty in every spin.
+- Both ends draw on the same stock, and the library doesn't keep count from one call to the next.
+- A slot that's listed twice, at the same end and angle, is refused.
+- A plan that meets the target beats one that doesn't, and then fewer weights win. If none meets it, the
+  quietest wins, and a tie goes to fewer weights. Finding no useful weight isn't a failure.
+- Angles may be any finite number. Those that the library works out are from 0 up to 360.
+- Masses are from a microgram to a tonne. Samples and sample rates go up to 1e20, and strengths to 1e30.

@@ -2,6 +2,7 @@
 
 pub module
 
+// A panic would abort the station. In a `pub module`, this covers all that's imported below.
 must not panic
 
 import ./src/calibration

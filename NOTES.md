@@ -23,6 +23,8 @@
   used, though they have to be in range.
 - A turn that differs from the median turn by more than 10% and one sample is refused, as a missed mark,
   a doubled mark or an unsteady speed.
+- A turn in which every sample is the same is refused, as a dead or stuck sensor. So is one from a
+  sensor that's too coarse to show anything.
 - The station has to filter out vibration above half its sample rate, and let its sensors settle. A
   steady offset does no harm, but one that drifts reads as a little wobble.
 - A spin has at least two readings. Each has to be within the speed tolerance, 2% by default, of the

@@ -29,6 +29,7 @@ pub type Problem =
   | bad_bin(Int)
   | bad_slot(Int)
   | repeated_slot(Int)
+  | flat_turn(Int)
 
 // Returns a sentence for the station's operator or its log.
 export fn Problem.message(self) -> Text {
@@ -53,5 +54,6 @@ export fn Problem.message(self) -> Text {
     :bad_bin(at) => "the mass of bin {at} is out of range"
     :bad_slot(at) => "the angle of slot {at} is out of range"
     :repeated_slot(at) => "slot {at} is in the same place as an earlier one"
+    :flat_turn(at) => "the samples never change in the turn after mark {at}: check the sensor"
   }
 }

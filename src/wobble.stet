@@ -48,6 +48,10 @@ export fn measure(samples: [F64], sample_rate: F64, marks: [F64]) -> Reading fai
   if samples.find_where(x => not x.abs() <= max_sample) is some(at) { fail :bad_sample(at) }
 
   turns = find_turns(samples, marks)
+
+  // A dead or stuck sensor would pass for a drum that's perfectly balanced.
+  if turns.find_where(turn => is_flat(turn.samples)) is some(at) { fail :flat_turn(at) }
+
   wobbles = turns.map(fit_turn)
   count = F64(turns.size)
 
@@ -93,6 +97,8 @@ fn find_turns(samples: [F64], marks: [F64]) -> List<Turn> fails Problem {
 
   turns
 }
+
+fn is_flat(samples: [F64]) -> Bool { samples.all(sample => sample == samples[0]) }
 
 // Fits `offset + a cos(angle) + b sin(angle)` to a turn by least squares, and returns a + bi. A
 // Fourier sum would let the offset leak in, since a turn is seldom a whole number of samples.

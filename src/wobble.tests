@@ -69,9 +69,24 @@ test "the uncertainty covers the true wobble about 99 times in 100" {
   expect 8 <= misses <= 35
 }
 
-test "a silent sensor has no wobble" {
-  reading = record(3, 10.0, _ => 7.0).measured()
-  expect reading.wobble == Wobble { strength: 0.0, angle: 0.0 } and reading.uncertainty == 0.0
+test "a dead sensor is refused, and doesn't pass for a balanced drum" {
+  level = each(0.0, 2.5, 7.0)
+  expect record(3, 10.0, _ => level).measured() fails :flat_turn(0)
+}
+
+test "a sensor that sticks for one turn is refused" {
+  turn = each(0..6)
+  recording = record(6, 20.0, angle => {
+    if (angle / tau).floor() == F64(turn) { 2.5 } else { 2.5 + angle.cos() }
+  })
+
+  expect recording.measured() fails :flat_turn(at) and at == turn
+}
+
+test "a balanced drum has no wobble, however faintly its sensor hums" {
+  hum = each(1.0, 1e-9)
+  reading = record(3, 10.0, angle => 7.0 + wave(hum, 0.0, 2.0 * angle)).measured()
+  expect reading.wobble.strength < 1e-14 and reading.uncertainty < 1e-14
 }
 
 test "marks may be rounded to whole samples" {

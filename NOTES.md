@@ -25,6 +25,8 @@
   a doubled mark or an unsteady speed.
 - A turn in which every sample is the same is refused, as a dead or stuck sensor. So is one from a
   sensor that's too coarse to show anything.
+- A recording is refused as clipped if its highest or lowest value is commoner than the next eight
+  values together. A wave that spans only a few of the converter's steps, with no noise, can look so.
 - The station has to filter out vibration above half its sample rate, and let its sensors settle. A
   steady offset does no harm, but one that drifts reads as a little wobble.
 - A spin has at least two readings. Each has to be within the speed tolerance, 2% by default, of the

@@ -47,7 +47,7 @@ is within it. A target of 0 asks for the quietest drum, but lets no reading rise
 that's nearly silent can hold the rest back.
 
 Choosing 4 weights of 6 sizes for 48 slots and 6 readings takes about 0.2 s, and 12 weights of 12 sizes
-for 144 slots and 24 readings about 5 s. Measuring ten million samples takes 0.1 s.
+for 144 slots and 24 readings about 5 s. Measuring ten million samples takes under 0.2 s.
 
 ## What's proved
 - Every suggested weight is a stocked one, in an allowed slot. No slot gets two, no bin gives more than

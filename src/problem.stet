@@ -30,6 +30,7 @@ pub type Problem =
   | bad_slot(Int)
   | repeated_slot(Int)
   | flat_turn(Int)
+  | clipped
 
 // Returns a sentence for the station's operator or its log.
 export fn Problem.message(self) -> Text {
@@ -55,5 +56,6 @@ export fn Problem.message(self) -> Text {
     :bad_slot(at) => "the angle of slot {at} is out of range"
     :repeated_slot(at) => "slot {at} is in the same place as an earlier one"
     :flat_turn(at) => "the samples never change in the turn after mark {at}: check the sensor"
+    :clipped => "the recording's peaks are cut off: check the sensor's range"
   }
 }

@@ -1,6 +1,7 @@
 // Extracts the once-per-turn vibration from a recording.
 
 import math { tau }
+import ./clipping { is_clipped }
 import ./phasor { Phasor }
 import ./problem { Problem }
 
@@ -51,6 +52,7 @@ export fn measure(samples: [F64], sample_rate: F64, marks: [F64]) -> Reading fai
 
   // A dead or stuck sensor would pass for a drum that's perfectly balanced.
   if turns.find_where(turn => is_flat(turn.samples)) is some(at) { fail :flat_turn(at) }
+  if is_clipped(samples_between(samples, marks, 0, marks.size - 1)) { fail :clipped }
 
   wobbles = turns.map(fit_turn)
   count = F64(turns.size)
@@ -77,14 +79,9 @@ fn find_turns(samples: [F64], marks: [F64]) -> List<Turn> fails Problem {
   var turns = List<Turn>()
   for at in 1..marks.size {
     (start, end) = (marks[at - 1], marks[at])
-    first = start.ceil().to_int(0, samples.size) else fail :bad_mark(at - 1)
-    past = end.ceil().to_int(first, samples.size) else fail :bad_mark(at)
+    within = samples_between(samples, marks, at - 1, at)
     if end <= start { fail :bad_mark(at) }
-    turns.push(Turn {
-      samples: samples[first..past],
-      lead: F64(first) - start,
-      length: end - start,
-    })
+    turns.push(Turn { samples: within, lead: start.ceil() - start, length: end - start })
   }
 
   median = turns.sorted_by(turn => turn.length)[turns.size / 2].length
@@ -96,6 +93,15 @@ fn find_turns(samples: [F64], marks: [F64]) -> List<Turn> fails Problem {
   }
 
   turns
+}
+
+// Returns the samples from one of the marks up to a later one.
+fn samples_between(samples: [F64], marks: [F64], from: Size, to: Size) -> [F64] fails Problem {
+  require from < to < marks.size
+
+  first = marks[from].ceil().to_int(0, samples.size) else fail :bad_mark(from)
+  past = marks[to].ceil().to_int(first, samples.size) else fail :bad_mark(to)
+  samples[first..past]
 }
 
 fn is_flat(samples: [F64]) -> Bool { samples.all(sample => sample == samples[0]) }

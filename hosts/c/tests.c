@@ -134,6 +134,25 @@ static void test_forgotten_trial_weight(void) {
   balance_drop_Text(&message);
 }
 
+// Measures one of the rig's sensors as if it could only read from `low` to `high`.
+static balance_ReadingOrProblem measure_within(double low, double high) {
+  static Recording recording;
+  rig_load_drum(5);
+  rig_add_mass(RIG_FRONT, 30, 60);
+  rig_spin(1400, &recording);
+  double *samples = recording.samples[RIG_FRONT];
+  for (int at = 0; at < RIG_SAMPLES; at++) samples[at] = fmin(fmax(samples[at], low), high);
+  return balance_measure((balance_F64Slice){samples, RIG_SAMPLES}, RIG_SAMPLE_RATE,
+                         (balance_F64Slice){recording.marks, recording.mark_count});
+}
+
+static void test_broken_sensors(void) {
+  balance_ReadingOrProblem dead = measure_within(2.5, 2.5), clipped = measure_within(-100, 10);
+  EXPECT(dead.kind == balance_ReadingOrProblem_failed && dead.failed.kind == balance_Problem_flat_turn);
+  EXPECT(clipped.kind == balance_ReadingOrProblem_failed && clipped.failed.kind == balance_Problem_clipped);
+  EXPECT(measure_within(-100, 100).kind == balance_ReadingOrProblem_ok);
+}
+
 static void test_bad_arguments(const balance_Calibration *calibration) {
   balance_F64Slice nothing = {NULL, 0};
   balance_ReadingOrProblem reading = balance_measure(nothing, 1000, nothing);
@@ -177,6 +196,7 @@ int main(void) {
   balance_drop_Calibration(&learned.ok);
 
   test_forgotten_trial_weight();
+  test_broken_sensors();
   test_long_recording();
   test_large_job();
 }

@@ -160,6 +160,45 @@ test "a missed or a doubled mark is refused" {
   expect doubled.measured() fails :uneven_turn(6)
 }
 
+// Measures a clean wobble whose turns have these lengths.
+fn measure_turns(lengths: [F64]) -> Reading {
+  var marks: List<F64> = [0.0], samples = List<F64>()
+  for at, length in lengths {
+    marks.push(marks[at] + length)
+    while F64(samples.size) < marks[at + 1] {
+      samples.push((tau * (F64(samples.size) - marks[at]) / length).cos())
+    }
+  }
+
+  measure(samples, 1000.0, marks)
+}
+
+test "a turn may differ from the median turn by 10% and one sample, and no more" {
+  (median, allowed) = each((10.0, 2.0), (100.0, 11.0), (1000.0, 101.0))
+  (odd, sign) = (each(0..5), each(1.0, -1.0))
+  var lengths = List.filled(5, median)
+  lengths[odd] = median + sign * allowed
+  expect error(measure_turns(lengths), 1.0, 0.0) < 1e-9
+  lengths[odd] += sign * 0.01
+  expect measure_turns(lengths) fails :uneven_turn(at) and at == odd
+}
+
+test "turns are compared with their median, and not with their mean or their neighbors" {
+  _ = measure_turns([111.0, 89.0, 100.0, 111.0, 89.0])
+  expect measure_turns([100.0, 100.0, 100.0, 110.0, 112.0]) fails :uneven_turn(4)
+  expect measure_turns([100.0, 100.0, 100.0, 90.0, 88.0]) fails :uneven_turn(4)
+}
+
+test "the speed is the average over all the turns" {
+  expect measure_turns([95.0, 96.0, 98.0, 104.0, 107.0]).rpm == 600.0
+}
+
+test "a recording of two turns is refused if it has a mark too few or too many" {
+  first = each(10..100)
+  expect measure_turns(each([100.0, 200.0], [200.0, 100.0])) fails :uneven_turn(_)
+  expect measure_turns([100.0, F64(first), F64(100 - first)]) fails
+}
+
 test "a drum that's still spinning up is refused" {
   expect record(30, 100.0, angle => angle.cos(), speedup: 0.02).measured() fails :uneven_turn(0)
 }
@@ -181,6 +220,18 @@ test "bad numbers are refused" {
   expect measure(samples, each(bad, 0.0), marks) fails :bad_sample_rate
   samples[17] = bad
   expect measure(samples, 1.0, marks) fails :bad_sample(17)
+}
+
+test "samples and sample rates go up to 1e20, and no further" {
+  (marks, over) = ([0.0, 4.0, 8.0], 1.000001e20)
+  var samples = [1e20, 0.0, -1e20, 0.0, 1e20, 0.0, -1e20, 0.0, 0.0]
+  reading = measure(samples, 1e20, marks)
+  expect reading.is_in_range() and error(reading, 1e20, 0.0) < 1e6
+  expect measure(samples, over, marks) fails :bad_sample_rate
+
+  // This one is outside the marks.
+  samples[8] = each(over, -over)
+  expect measure(samples, 1.0, marks) fails :bad_sample(8)
 }
 
 test "any recording is refused or gives finite numbers" (samples: [F64; 12], rate: F64, at: F64) {

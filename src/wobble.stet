@@ -4,6 +4,7 @@ import math { tau }
 import ./clipping { is_clipped }
 import ./phasor { Phasor }
 import ./problem { Problem }
+import ./recording
 
 // A once-per-turn vibration. `strength` is its peak, in the samples' unit. `angle` is how many
 // degrees the drum has turned past its mark when that peak comes.
@@ -45,6 +46,19 @@ export const max_turn_variation = 0.1
 // `sample_rate` per second. `marks` are the moments when the drum passed its mark, as positions in
 // `samples`, so 12.5 is halfway between samples 12 and 13. Only whole turns are used.
 export fn measure(samples: [F64], sample_rate: F64, marks: [F64]) -> Reading fails Problem {
+  claim if succeeds { recording.has_usable_numbers(samples, sample_rate) }
+  claim if succeeds {
+    recording.has_whole_turns(samples, marks) and recording.is_steady(marks)
+  }
+
+  claim if succeeds { not recording.has_missed_mark(marks) }
+  claim if succeeds { not recording.has_dead_turn(samples, marks) }
+
+  // A recording that has none of those faults is measured, unless it looks clipped.
+  claim if recording.is_sound(samples, sample_rate, marks) {
+    fails == is_clipped(recording.between(samples, marks[0], marks[marks.size - 1]))
+  }
+
   if not 0.0 < sample_rate <= max_sample_rate { fail :bad_sample_rate }
   if samples.find_where(x => not x.abs() <= max_sample) is some(at) { fail :bad_sample(at) }
 
@@ -72,24 +86,66 @@ export fn measure(samples: [F64], sample_rate: F64, marks: [F64]) -> Reading fai
 // `length` is the time between the marks. Both are counted in samples.
 type Turn { samples: [F64], lead: F64, length: F64 }
 
+spec fn follow_marks(turns: [Turn], samples: [F64], marks: [F64]) -> Bool {
+  turns.size < marks.size and every at in 1..turns.size + 1 {
+    identical(turns[at - 1].length, marks[at] - marks[at - 1])
+      and identical(turns[at - 1].samples, recording.between(samples, marks[at - 1], marks[at]))
+  }
+}
+
 fn find_turns(samples: [F64], marks: [F64]) -> List<Turn> fails Problem {
+  claim if succeeds { recording.has_whole_turns(samples, marks) }
+  claim if succeeds { recording.is_steady(marks) }
+  claim if succeeds { marks[0] < marks[marks.size - 1] }
+  claim if succeeds { not recording.has_missed_mark(marks) }
+  claim if succeeds {
+    result.size == marks.size - 1 and follow_marks(result, samples, marks)
+  }
+
+  claim if recording.has_whole_turns(samples, marks) and recording.is_very_steady(marks) {
+    succeeds
+  }
+
   if marks.size < min_marks { fail :too_few_marks }
   if marks[0] < 0.0 { fail :bad_mark(0) }
 
   var turns = List<Turn>()
   for at in 1..marks.size {
+    invariant turns.size == at - 1 and follow_marks(turns, samples, marks)
+    invariant if at > 1 {
+      every mark in marks[..at] { recording.is_inside(mark, samples) }
+    }
+
+    invariant if at > 1 { marks[0] < marks[at - 1] }
+    invariant every turn in turns { 0.0 <= turn.length <= 1e18 }
+
     (start, end) = (marks[at - 1], marks[at])
+    prove if end - start >= 3.0 { start < end }
     within = samples_between(samples, marks, at - 1, at)
     if end <= start { fail :bad_mark(at) }
     turns.push(Turn { samples: within, lead: start.ceil() - start, length: end - start })
   }
 
   median = turns.sorted_by(turn => turn.length)[turns.size / 2].length
+  prove any turn in turns { identical(turn.length, median) }
+  prove if recording.is_very_steady(marks) { recording.are_close_to(marks, median) }
   for at, turn in turns {
+    invariant every done in turns[..at] {
+      done.length >= 3.0 and (done.length - median).abs() <= 0.1 * median + 1.0
+    }
+
+    prove identical(turn.length, marks[at + 1] - marks[at])
     if turn.length < min_samples_per_turn { fail :too_few_samples(at) }
 
     // The extra sample is for a station that rounds its marks to whole samples.
     if (turn.length - median).abs() > max_turn_variation * median + 1.0 { fail :uneven_turn(at) }
+  }
+
+  prove recording.are_close_to(marks, median)
+  prove every a in turns {
+    every b in turns { a.length < 2.0 * b.length }
+  } by {
+    recording.no_room_for_a_missed_mark(a.length, b.length, median)
   }
 
   turns
@@ -98,6 +154,14 @@ fn find_turns(samples: [F64], marks: [F64]) -> List<Turn> fails Problem {
 // Returns the samples from one of the marks up to a later one.
 fn samples_between(samples: [F64], marks: [F64], from: Size, to: Size) -> [F64] fails Problem {
   require from < to < marks.size
+  claim if succeeds {
+    identical(result, recording.between(samples, marks[from], marks[to]))
+  }
+
+  claim if marks[from] < marks[to] {
+    succeeds
+      == (recording.is_inside(marks[from], samples) and recording.is_inside(marks[to], samples))
+  }
 
   first = marks[from].ceil().to_int(0, samples.size) else fail :bad_mark(from)
   past = marks[to].ceil().to_int(first, samples.size) else fail :bad_mark(to)

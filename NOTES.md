@@ -38,7 +38,7 @@
 - Every reading counts equally in the overall figure. To make one count for more, scale its strength
   and its uncertainty in every spin.
 - Both ends draw on the same stock, and the library doesn't keep count from one call to the next.
-- A slot that's listed twice, at the same end and angle, is refused.
+- A slot that's listed twice, at the same end and within a thousandth of a degree, is refused.
 - A plan that meets the target beats one that doesn't, and then fewer weights win. If none meets it, the
   quietest wins, and a tie goes to fewer weights. Finding no useful weight isn't a failure.
 - Angles may be any finite number. Those that the library works out are from 0 up to 360.

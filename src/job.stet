@@ -65,8 +65,18 @@ pub fn Job.check(self) fails Problem {
   }
 }
 
+// One angle can be written in ways that round differently, such as 7.2 and 367.2. This many degrees
+// covers that, even from single precision, and is far less than a real slot's width.
+const angle_rounding = 0.001
+
 pub fn is_same_place(a: Slot, b: Slot) -> Bool {
-  a.end == b.end and a.angle.floor_mod(360.0) == b.angle.floor_mod(360.0)
+  claim if a.end == b.end and a.angle == b.angle { result }
+  claim if a.end != b.end { not result }
+
+  if a.end != b.end { return false }
+  if a.angle == b.angle { return true }
+  apart = (a.angle.floor_mod(360.0) - b.angle.floor_mod(360.0)).abs()
+  apart <= angle_rounding or apart >= 360.0 - angle_rounding
 }
 
 // Returns every way to fit a single weight.

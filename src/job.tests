@@ -34,6 +34,25 @@ test "a slot that's listed twice is refused" {
   expect Job { ..job(), slots: slots[..] + [again] }.check() fails :repeated_slot(4)
 }
 
+test "a slot is listed twice even if rounding makes its angles differ" {
+  (angle, again) = each(
+    (7.2, 367.2),
+    (7.2, -352.8),
+    (0.0, -1e-13),
+    (360.0 / 7.0, F64(F32(360.0 / 7.0))),
+    (359.9996, 0.0005),
+    (0.0005, 359.9996),
+  )
+
+  pair = [Slot { ..slots[0], angle }, Slot { ..slots[0], angle: again }]
+  expect Job { ..job(), slots: pair }.check() fails :repeated_slot(1)
+}
+
+test "slots that are more than a thousandth of a degree apart are different" {
+  (angle, other) = each((7.2, 7.2011), (7.2, 367.1989), (0.0, -0.0011), (0.0, 180.0))
+  Job { ..job(), slots: [Slot { ..slots[0], angle }, Slot { ..slots[0], angle: other }] }.check()
+}
+
 test "bad numbers are refused" {
   expect Job { ..job(), target: each(-1.0, F64.nan()) }.check() fails :bad_target
 

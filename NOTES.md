@@ -33,7 +33,10 @@
   same reading in the calibration's plain spin. Readings aren't rescaled for a difference in speed.
 - There are exactly two trials. Their weights can be any mass at any angle, and needn't be stocked.
 - Trial weights are refused if both trials share them between the ends in nearly the same way, or if
-  one trial's nearly cancel out.
+  one trial's nearly cancel out. Against a weight at one end, more than a tenth of the other trial's
+  mass has to act at the other end.
+- Trials are also refused if one's effect is nearly a multiple of the other's. The doubt about that is
+  taken from the multiple that fits best, so for weak trials the margin of three can be as low as two.
 - All the slots and trial weights at one end are taken to be at the same radius.
 - Every reading counts equally in the overall figure. To make one count for more, scale its strength
   and its uncertainty in every spin.

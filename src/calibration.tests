@@ -82,6 +82,48 @@ test "trial weights that can't separate the ends are refused" {
   expect drum.learn(one, [front(50.0, 0.0), back(1.0, 0.0)]) fails :trial_weights_too_similar
 }
 
+test "trial weights have to be more than a tenth as independent as a weight at each end" {
+  drum = simple_drum([])
+  (angle, grams) = (each(0.0, 77.0), each(1.0, 50.0))
+  one = [front(grams, angle)]
+
+  // A share of the other trial's 100 grams is at the back, or is left there after cancelling.
+  (alike, unlike) = each(
+    ([front(90.01, 0.0), back(9.99, 40.0)], [front(89.99, 0.0), back(10.01, 40.0)]),
+    ([back(54.99, 0.0), back(45.01, 180.0)], [back(55.01, 0.0), back(44.99, 180.0)]),
+  )
+
+  expect drum.learn(one, alike) fails :trial_weights_too_similar
+  expect drum.learn(alike, one) fails :trial_weights_too_similar
+  _ = drum.learn(one, unlike)
+  _ = drum.learn(unlike, one)
+}
+
+test "with any trial weights that are accepted, 1% too much on the drum costs at most 10%" {
+  var rng = random.new(3), accepted = 0
+  drum = simple_drum([])
+  for _ in 0..1000 {
+    (share, angle) = (rng.float(), 360.0 * rng.float())
+    one = [front(100.0 * share, 0.0), back(100.0 * (1.0 - share), angle)]
+    two = [front(50.0, 0.0), back(50.0, angle + 30.0 * rng.float())]
+
+    // The first trial's spin has a stray gram that the station doesn't know about.
+    stray = Weight { ..one[rng.below(2)], grams: 1.0, angle: 360.0 * rng.float() }
+    first = Trial { weights: one, readings: drum.spin(one + [stray]) }
+    second = Trial { weights: two, readings: drum.spin(two) }
+    tolerances = Tolerances { repeatability: 1e-6 }
+    calibration = Calibration.learn(drum.spin(), first, second, tolerances) catch _ { continue }
+    accepted += 1
+
+    for weight in [front(1.0, 0.0), back(1.0, 0.0)] {
+      real = drum.spin([weight]).map(reading => reading.wobble.phasor())
+      expect norm(difference(calibration.effects([weight]), real)) <= 0.1
+    }
+  }
+
+  expect 100 < accepted < 950
+}
+
 test "spins have to have the same readings, at the same speeds" {
   var spins = good_spins()
   spins.second[3].rpm *= 1.019
@@ -188,6 +230,38 @@ test "ends that affect every reading in nearly the same proportion are refused" 
 
   drum.responses[5].back.angle += each(0.0, 2.0)
   expect drum.calibration() fails :trials_too_similar
+}
+
+test "no errors within the uncertainties let ends that act alike pass for different" {
+  var rng = random.new(5)
+  for _ in 0..1000 {
+    var drum = random_drum(edit rng)
+    (scale, turn) = (3.0 * rng.float(), 360.0 * rng.float())
+    for edit response in drum.responses {
+      response.back = Wobble {
+        strength: scale * response.front.strength,
+        angle: response.front.angle + turn,
+      }
+    }
+
+    // One spin is far noisier than the others, and its errors are twice what it admits to.
+    var spins = Spins {
+      plain: drum.spin(),
+      first: drum.spin(first_weights),
+      second: drum.spin(second_weights),
+    }
+
+    edit noisy = match rng.below(3) {
+      0 => spins.plain
+      1 => spins.first
+      else => spins.second
+    }
+
+    noisy = with_noise(noisy, 0.3, edit rng)
+    for edit reading in noisy { reading.uncertainty /= 2.0 }
+    tolerances = Tolerances { repeatability: 1e-6 }
+    expect spins.learn(tolerances) fails :trials_too_similar | :trial_too_weak(_)
+  }
 }
 
 test "whatever noisy spins are accepted predict better than no knowledge would" {

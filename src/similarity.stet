@@ -65,7 +65,8 @@ fn estimate(readings: [Reading], plain: [Reading], repeatability: F64) -> Estima
 
   variance = math.sum_of_pairs(readings, plain, (reading, base) => {
     // An unbalance's force goes with the square of the speed, so 1% faster is 2% stronger.
-    drift = repeatability + 2.0 * (reading.rpm / base.rpm - 1.0).abs()
+    ratio = max(reading.rpm, base.rpm) / min(reading.rpm, base.rpm)
+    drift = repeatability + (ratio * ratio - 1.0)
     (reading.uncertainty + drift * reading.wobble.strength).powi(2)
   })
 

@@ -1,7 +1,7 @@
 // Finds the line between spins that are accepted and those that aren't. Each figure is worked out
 // by hand from NOTES.md: a difference has to be more than three times what could explain it.
 
-import ./drums { wobble }
+import ./drums { back, seeded_drum, wobble }
 
 // A spin of two readings. Only the first is in any doubt.
 fn spin(first: F64, second: F64, doubt: F64, rpm: F64 = 1000.0) -> List<Reading> {
@@ -66,4 +66,31 @@ test "it isn't enough for just one of the trials to add to the other" {
 test "a difference too small to square isn't trusted, even if the spins claim to be exact" {
   (plain, first, second) = (spin(0.0, 0.0, 0.0), spin(1e-155, 0.0, 0.0), spin(0.0, 1.0, 0.0))
   expect check_distinct(plain, first, second, 0.01) fails :trial_too_weak(:first_trial)
+}
+
+test "a trial has to differ by three times what a difference in speed could explain" {
+  // A spin that's 2% faster or slower than the other is in doubt by 1.02 squared, less 1.
+  rpm = each(1000.0 * 1.02, 1000.0 / 1.02)
+  line = 3.0 * 0.0404 * 100.0
+  (trial, other) = (spin(100.0, 0.0, 0.0, rpm), spin(0.0, 1e6, 0.0))
+  expect check_distinct(
+    spin(100.0 - line * under, 0.0, 0.0),
+    trial,
+    other,
+    0.0,
+  ) fails :trial_too_weak(:first_trial)
+  check_distinct(spin(100.0 - line * over, 0.0, 0.0), trial, other, 0.0)
+}
+
+test "no difference in speed passes for the effect of a weight that fell off" {
+  drum = seeded_drum(1)
+  ratio = each(0.01, 0.3, 0.4, 0.5, 0.8, 0.98, 1.02, 1.5, 1.99)
+  var trial = drum.spin()
+  for edit reading in trial {
+    reading.rpm *= ratio
+    reading.wobble.strength *= ratio * ratio
+  }
+
+  other = drum.spin([back(50.0, 90.0)])
+  expect check_distinct(drum.spin(), trial, other, 0.01) fails :trial_too_weak(:first_trial)
 }

@@ -28,6 +28,33 @@ type Influence { rpm: F64, front: Phasor, back: Phasor }
 // How weights affect one model of drum on one rig. It can be used for any number of those drums.
 pub type Calibration { influences: List<Influence>, speed_tolerance: F64 }
 
+// The spin has a usable reading for each of the plain spin's, at the same speed.
+spec fn matches(readings: [Reading], plain: [Reading], tolerance: F64) -> Bool {
+  readings.size == plain.size and every at, reading in readings {
+    reading.is_in_range() and is_at_speed(reading, plain[at].rpm, tolerance)
+  }
+}
+
+spec fn are_in_range(weights: [Weight]) -> Bool {
+  every weight in weights { weight.is_in_range() }
+}
+
+spec fn is_well_formed(
+  plain: [Reading],
+  first: Trial,
+  second: Trial,
+  tolerances: Tolerances,
+) -> Bool {
+  0.0 < tolerances.speed < 1.0
+    and 0.0 < tolerances.repeatability < 1.0
+    and plain.size >= 2
+    and matches(plain, plain, tolerances.speed)
+    and matches(first.readings, plain, tolerances.speed)
+    and matches(second.readings, plain, tolerances.speed)
+    and are_in_range(first.weights)
+    and are_in_range(second.weights)
+}
+
 // Learns from three spins of the same drum. A spin has a reading for each sensor at each speed, in
 // an order that you choose and then keep for every spin.
 export fn Calibration.learn(
@@ -36,13 +63,21 @@ export fn Calibration.learn(
   second: Trial,
   tolerances: Tolerances,
 ) -> Calibration fails Problem {
-  claim if succeeds { are_independent(first.weights, second.weights) }
-  claim if succeeds {
-    similarity.are_distinct(plain, first.readings, second.readings, tolerances.repeatability)
-  }
+  // It refuses bad input and trials that are too similar, and nothing else.
+  claim succeeds
+    == (is_well_formed(plain, first, second, tolerances)
+      and are_independent(first.weights, second.weights)
+      and similarity.are_distinct(plain, first.readings, second.readings, tolerances.repeatability))
 
   claim if succeeds {
     similarity.none_repeats(plain, first.readings, second.readings)
+  }
+
+  // A later spin is held to the plain spin's speeds, and to the same tolerance as the trials were.
+  claim if succeeds {
+    every later: List<Reading> {
+      result.accepts(later) == matches(later, plain, tolerances.speed)
+    }
   }
 
   if not (0.0 < tolerances.speed < 1.0 and 0.0 < tolerances.repeatability < 1.0) {
@@ -77,6 +112,11 @@ export fn Calibration.learn(
 }
 
 fn check_readings(spin: Spin, readings: [Reading], speeds: [F64], tolerance: F64) fails Problem {
+  claim succeeds
+    == (readings.size == speeds.size and every at, reading in readings {
+      reading.is_in_range() and is_at_speed(reading, speeds[at], tolerance)
+    })
+
   if readings.size != speeds.size { fail :wrong_reading_count(spin) }
   for index, reading in readings {
     if not reading.is_in_range() { fail :bad_reading(SpinItem { spin, index }) }
@@ -115,9 +155,8 @@ fn total_grams(weights: [Weight]) -> F64 { math.sum_of(weights, weight => weight
 // Predicts each of a drum's readings once `weights` have been added to it.
 export fn Calibration.predict(self, plain: [Reading], weights: [Weight]) -> List<Wobble>
     fails Problem {
-  claim if succeeds {
-    @accepts(plain) and identical(result, @wobbles_with(plain, weights))
-  }
+  claim succeeds == (@accepts(plain) and are_in_range(weights))
+  claim if succeeds { identical(result, @wobbles_with(plain, weights)) }
 
   @check_plain_spin(plain)
   if weights.find_where(weight => not weight.is_in_range()) is some(at) { fail :bad_weight(at) }
@@ -130,6 +169,8 @@ pub data Correction { front: Weight, back: Weight }
 // Returns the correction that leaves the least vibration over all the readings, by least squares.
 // It takes no account of slots or stock, so it shows how far out of balance the drum is.
 export fn Calibration.ideal_correction(self, plain: [Reading]) -> Correction fails Problem {
+  claim succeeds == @accepts(plain)
+
   @check_plain_spin(plain)
   unwanted = plain.map(reading => reading.wobble.phasor().scaled(-1.0))
   front_effect = @influences.map(influence => influence.front)

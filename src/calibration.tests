@@ -148,6 +148,60 @@ test "a later spin has to match the calibration" {
   expect calibration.predict(plain, []) fails :wrong_speed(SpinItem { spin: :plain, index: 2 })
 }
 
+test "by default a later spin may be 2% faster or slower, and no more" {
+  calibration = good_spins().learn(default_tolerances())
+  (at, sign) = (each(0..6), each(1.0, -1.0))
+  var plain = good_spins().plain
+  rpm = plain[at].rpm
+  plain[at].rpm = rpm * (1.0 + sign * 0.01999)
+  _ = calibration.predict(plain, [])
+  plain[at].rpm = rpm * (1.0 + sign * 0.02001)
+  expect calibration.predict(plain, []) fails :wrong_speed(SpinItem { spin: :plain, index: at })
+}
+
+test "masses go from a microgram to a tonne" {
+  drum = seeded_drum(1)
+  (limit, beyond) = each((1e-6, 0.9999e-6), (1e6, 1.0001e6))
+  _ = drum.calibration().predict(drum.spin(), [front(limit, 0.0)])
+  expect drum.calibration().predict(drum.spin(), [front(beyond, 0.0)]) fails :bad_weight(0)
+}
+
+test "strengths and uncertainties go up to 1e30" {
+  calibration = simple_drum([]).calibration()
+  var plain = simple_drum([]).spin()
+  edit figure = if each(true, false) { plain[1].wobble.strength } else { plain[1].uncertainty }
+  size = each(1e30, 1.0001e30)
+  figure = size
+  if size == 1e30 {
+    _ = calibration.predict(plain, [])
+  } else {
+    expect calibration.predict(plain, []) fails :bad_reading(SpinItem { spin: :plain, index: 1 })
+  }
+}
+
+test "whole turns in an angle make no difference, however many" {
+  drum = seeded_drum(1)
+  weight = front(20.0, 40.0 + 360.0 * each(1.0, -1.0, 1e12, -1e12))
+  expect are_alike(
+    drum.calibration().predict(drum.spin(), [weight]),
+    drum.spin([front(20.0, 40.0)]),
+  )
+}
+
+test "whatever is learned at the ends of the ranges gives finite answers" {
+  (at_front, at_back) = (each(1e-29, 1.0, 1e30), each(1e-29, 1.0, 1e30))
+  (one, two) = ([front(each(1e-6, 1e6), 0.0)], [back(each(1e-6, 1e6), 0.0)])
+  first = Trial { weights: one, readings: simple_drum([front(at_front, 0.0)]).spin() }
+  second = Trial { weights: two, readings: simple_drum([back(at_back, 0.0)]).spin() }
+  calibration = Calibration.learn(simple_drum([]).spin(), first, second, Tolerances {})
+
+  plain = simple_drum([front(each(0.0, 1e30), 0.0), back(each(1e-300, 1e30), 0.0)]).spin()
+  ideal = calibration.ideal_correction(plain)
+  expect [ideal.front, ideal.back].all(each => each.grams.is_finite() and 0.0 <= each.angle < 360.0)
+  predicted = calibration.predict(plain, [front(1e6, 1e308), back(1e-6, -1e308)])
+  expect predicted.all(each => each.strength.is_finite() and each.angle.is_finite())
+}
+
 test "a bad reading is refused" {
   var spins = good_spins()
   bad = each(F64.nan(), F64.infinity(), -F64.infinity())

@@ -163,3 +163,40 @@ test "with a third of the slots blocked, the beam comes close to a search of eve
   best = Search { calibration: drum.calibration(), plain: drum.spin(), job }.run(60_000)
   expect found.overall_after - best.overall_after <= 0.01 * found.overall_before
 }
+
+// The next two pull `excess_penalty` in opposite directions.
+
+test "the search doesn't crowd around quiet plans that are ruled out" {
+  set_time_limit(120s)
+
+  // Something masks the flaws in one reading, so the plans that cancel them would raise it.
+  drum = seeded_drum(12)
+  var plain = drum.spin()
+  plain[0].wobble.strength *= 0.1
+
+  // The best plan that's known leaves 60.3%, and a search with no penalty leaves 66%.
+  stock = plenty([2.0, 5.0, 10.0, 20.0, 30.0, 50.0])
+  job = Job { slots: rings(24), stock, max_weights: 6, target: 0.0 }
+  suggestion = suggest(drum.calibration(), plain, job)
+  expect suggestion.overall_after < 0.61 * suggestion.overall_before
+}
+
+test "the search builds on a plan that's ruled out, if one more weight would mend it" {
+  set_time_limit(120s)
+
+  // The third reading is nearly silent, and only stays so while the two ends get the same weights.
+  var drum = simple_drum([front(40.0, 0.0), back(12.0, 0.0)])
+  drum.responses.push(Response { rpm: 600.0, front: wobble(1.0, 0.0), back: wobble(1.0, 180.0) })
+  var plain = drum.spin()
+  plain[2].wobble.strength = 0.1
+
+  job = Job { slots: rings(24), stock: plenty([1.0, 2.0, 5.0]), max_weights: 6, target: 0.0 }
+  expect suggest(drum.calibration(), plain, job).weights()
+    == [165.0, 180.0, 195.0].map(angle => front(5.0, angle))
+      + [165.0, 180.0, 195.0].map(angle => back(5.0, angle))
+}
+
+test "a weight that helps only a little is still suggested" {
+  suggestion = simple_drum([front(100.0, 0.0)]).suggestion(rings(2), plenty([1e-6]), 1)
+  expect suggestion.weights() == [front(1e-6, 180.0)]
+}

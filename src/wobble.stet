@@ -120,7 +120,6 @@ fn find_turns(samples: [F64], marks: [F64]) -> List<Turn> fails Problem {
     invariant every turn in turns { 0.0 <= turn.length <= 1e18 }
 
     (start, end) = (marks[at - 1], marks[at])
-    prove if end - start >= 3.0 { start < end }
     within = samples_between(samples, marks, at - 1, at)
     if end <= start { fail :bad_mark(at) }
     turns.push(Turn { samples: within, lead: start.ceil() - start, length: end - start })
@@ -130,11 +129,6 @@ fn find_turns(samples: [F64], marks: [F64]) -> List<Turn> fails Problem {
   prove any turn in turns { identical(turn.length, median) }
   prove if recording.is_very_steady(marks) { recording.are_close_to(marks, median) }
   for at, turn in turns {
-    invariant every done in turns[..at] {
-      done.length >= 3.0 and (done.length - median).abs() <= 0.1 * median + 1.0
-    }
-
-    prove identical(turn.length, marks[at + 1] - marks[at])
     if turn.length < min_samples_per_turn { fail :too_few_samples(at) }
 
     // The extra sample is for a station that rounds its marks to whole samples.

@@ -8,6 +8,9 @@
 - **How similar is "too similar to tell apart"?** The spec gives no figure. A difference has to be more
   than three times what noise, repeatability and a difference in speed could explain. The default
   repeatability, 1%, is a guess that should be checked on the real station.
+- **Can the station say what its sensors' range and noise floor are?** Without them, a recording is
+  judged by its samples alone. One that's flat or clipped is refused, but an unplugged sensor that picks
+  up noise passes for a balanced drum, and soft clipping reads too weak.
 
 ## Rules that must always hold
 1. I'm only told to fit weights that are in stock, and no more of them than there are.
@@ -15,7 +18,8 @@
 3. The predicted vibration is that of the very weights that I'm told to fit.
 4. The predicted vibration is never worse than adding nothing.
 5. Trial spins that are too similar to tell apart are refused.
-6. The strength and angle are those of the once-per-turn wobble. A broken recording is refused.
+6. The strength and angle are those of the once-per-turn wobble. A broken recording is refused: one
+   with bad numbers, bad or uneven marks, a dead or stuck sensor, or clipped peaks.
 7. Bad numbers from the station get a refusal, and never crash it.
 
 ## Other rules that a user would notice
@@ -29,6 +33,7 @@
   values together. A wave that spans only a few of the converter's steps, with no noise, can look so.
 - The station has to filter out vibration above half its sample rate, and let its sensors settle. A
   steady offset does no harm, but one that drifts reads as a little wobble.
+- A reading that the station makes up itself is taken at its word, so a spin of zeros meets any target.
 - A spin has at least two readings. Each has to be within the speed tolerance, 2% by default, of the
   same reading in the calibration's plain spin. Readings aren't rescaled for a difference in speed.
 - There are exactly two trials. Their weights can be any mass at any angle, and needn't be stocked.

@@ -42,6 +42,14 @@ calibration, a suggestion, a prediction or a message with its `balance_drop_` fu
 point a quarter of a turn *after* the slot at 0. The library can't detect slots that are numbered the
 other way, and its weights would then be wrong.
 
+**Check that the sensors are alive and within their range.** `balance_measure` refuses samples that
+stay the same for a turn, or that pile up at their highest or lowest value. These still get through:
+- An unplugged sensor that picks up noise, which reads as a balanced drum.
+- Peaks that were squashed softly, or clipped before a filter or before noise was added, which read
+  too weak. So may clipping that touches very few samples, or a noiseless wave that repeats exactly.
+- Marks that are all wrong in the same way, such as two on every turn. Those give the wrong `rpm`, so
+  compare it with the motor's.
+
 **Set the target a little below your pass limit.** The search stops adding weights once every reading
 is within it. A target of 0 asks for the quietest drum, but lets no reading rise at all, so a sensor
 that's nearly silent can hold the rest back.
@@ -51,24 +59,51 @@ for 144 slots and 24 readings about 5 s. Measuring ten million samples takes und
 
 ## What's proved
 - Every suggested weight is a stocked one, in an allowed slot. No slot gets two, no bin gives more than
-  it holds, and there are no more weights than the job permits.
+  it holds, and there are no more weights than the job permits. A slot that's listed twice at the very
+  same angle is refused. Noticing one that's listed as both 7.2 and 367.2 is only tested.
 - A suggestion's prediction is what `predict` gives for exactly those weights. That this matches a
   drum's physics is only tested.
 - A suggestion either has no weights and predicts the spin as it was measured, or has a lower overall
   figure, with no reading rising to above the target. The search checks this of each plan before it
   adopts it. That the overall figure is the root mean square is only tested.
-- `suggest` refuses a spin or a job only if it fails the checks on its input.
-- Nothing is learned if two of the three spins have the same strengths and angles, or if the spins or
-  the trial weights fail the similarity tests. Where those tests draw the line, and that good trials
-  get through, is only tested.
+- Nothing is learned if two of the three spins have the same strengths and angles. Apart from bad
+  input, `learn` refuses exactly the spins and trial weights that fail the similarity tests. Where
+  those tests draw the line is only tested.
+- `suggest`, `predict` and `ideal_correction` refuse exactly what fails the checks on their input, and
+  hold a spin to the speeds and the tolerance that were learned. The limits in those checks are only
+  tested.
+- A recording is only measured if its numbers are in range, and it has two or more turns of at least
+  three samples. There's a turn from which none differs by more than 10% and one sample, so none is
+  twice as long as another, as it would be after a missed mark. No turn's samples are all the same.
+  That the turn they're compared with is the median is only tested.
+- A recording that meets those terms, whichever turn the others are compared with, is refused just if
+  it looks clipped. What looks clipped is only tested.
 - No call panics, whatever numbers it's given.
 
 ## What's only tested
-- Measuring, on made-up signals with offsets, harmonics, noise, drifting speed and bad marks.
-- Learning, predicting and the ideal correction, against simulated drums. No real drum has been tried.
+- The strength, angle, speed and uncertainty that are measured, on made-up signals with offsets,
+  harmonics, noise and drifting speed.
+- Noticing clipping. A plain wobble that spans 4,000 of a converter's steps is refused before it loses
+  1% of its strength, and peaks that are only flattened by those steps get through.
+- The line between trials that are too similar and those that aren't, from just either side, for noise,
+  repeatability, speed and trial weights.
+- Learning, predicting and the ideal correction, against simulated drums, and that their answers are
+  finite at the ends of the ranges. No real drum has been tried.
 - How good the suggestions are. On small drums they equal a model that tries every plan. On large ones
   the search may miss the best plan, and so may miss a target that could just be met.
 - The C interface, from raw samples to a second spin, under the address sanitizer.
 
+[hosts/c/quality.c](hosts/c/quality.c) compares the search with every plan of up to 4 weights of 6 sizes
+in 48 slots, at a target of 0. The tests run 20 drums of each kind, and this is one run of 200. A gap is
+the extra vibration that's left, as a share of what the drum began with. Larger jobs have no such check.
+
+| Drums | Best plan found | Mean gap | Worst gap |
+|-|-:|-:|-:|
+| Ordinary | 97% | 0.02% | 1.3% |
+| A third of the slots blocked | 94% | 0.17% | 12% |
+| One reading nearly silent | 87% | 0.09% | 2.6% |
+| One reading at odds with the rest | 65% | 0.19% | 5.6% |
+
+## What's checked at run time
 An `end` that's neither front nor back is caught at run time, and aborts the process, as running out of
 memory does. To carry on instead, make the call inside `balance_TRY`.

@@ -1,11 +1,18 @@
 import random
+import ./calibration { Calibration, Tolerances, Trial }
+import ./drums { back, front }
 
 type Recording { samples: List<F64>, marks: List<F64> }
 
 // Records a drum that starts at `period` samples a turn, and gains `speedup` of that speed with
 // each such period. `signal` is given the radians that the drum has turned since its first mark.
-fn record(turns: Int, period: F64, signal: fn(F64) -> F64, speedup: F64 = 0.0) -> Recording {
-  lead = 2.3
+fn record(
+  turns: Int,
+  period: F64,
+  signal: fn(F64) -> F64,
+  speedup: F64 = 0.0,
+  lead: F64 = 2.3,
+) -> Recording {
   marks = List.filled_by(turns + 1, turn => {
     lead + period * 2.0 * F64(turn) / (1.0 + (1.0 + 2.0 * speedup * F64(turn)).sqrt())
   })
@@ -149,6 +156,23 @@ test "marks may be rounded to whole samples" {
   var recording = record(200, 8.37, angle => wave(1.0, 40.0, angle))
   for edit mark in recording.marks { mark = mark.round() }
   expect error(recording.measured(), 1.0, 40.0) < 0.03
+}
+
+// Reads two sensors at exactly 50 samples a turn, with the marks rounded to whole samples.
+fn rounded_spin(at_front: F64, at_back: F64, lead: F64) -> List<Reading> {
+  [at_front, at_back].map(strength => {
+    var recording = record(60, 50.0, angle => wave(strength, 40.0, angle), lead: lead)
+    for edit mark in recording.marks { mark = mark.round() }
+    recording.measured()
+  })
+}
+
+test "marks that round the other way don't pass for the effect of a forgotten trial weight" {
+  plain = rounded_spin(5.0, 1.0, 2.4)
+  forgotten = Trial { weights: [front(50.0, 0.0)], readings: rounded_spin(5.0, 1.0, 2.6) }
+  second = Trial { weights: [back(50.0, 0.0)], readings: rounded_spin(5.0, 9.0, 2.4) }
+  tolerances = Tolerances {}
+  expect Calibration.learn(plain, forgotten, second, tolerances) fails :trial_too_weak(:first_trial)
 }
 
 test "a missed or a doubled mark is refused" {

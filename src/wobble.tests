@@ -158,6 +158,31 @@ test "marks may be rounded to whole samples" {
   expect error(recording.measured(), 1.0, 40.0) < 0.03
 }
 
+test "the uncertainty covers what rounding the marks does, at any speed" {
+  // A station may report the nearest sample, or the middle of the gap in which it saw the mark.
+  (turns, shift) = (each(2, 5, 40), each(0.0, 0.5))
+  var rng = random.new(1)
+  for _ in 0..300 {
+    // The errors don't average out if a few turns make nearly a whole number of samples.
+    parts = rng.between(1, 5)
+    period = F64(rng.between(10 * parts, 60 * parts)) / F64(parts) + rng.float().powi(8)
+    peak = 360.0 * rng.float()
+    var recording = record(turns, period, angle => wave(3.0, peak, angle), lead: 2.0 + rng.float())
+    for edit mark in recording.marks { mark = (mark - shift).round() + shift }
+    reading = recording.measured()
+    expect error(reading, 3.0, peak) <= reading.uncertainty
+  }
+}
+
+test "rounded marks cost little certainty where their errors average out" {
+  // Half a sample would be 7% of the strength.
+  (period, speedup) = each((42.87, 0.0), (43.0, 0.0001), (43.0, -0.0001))
+  var recording = record(70, period, angle => wave(1.0, 40.0, angle), speedup)
+  for edit mark in recording.marks { mark = mark.round() }
+  reading = recording.measured()
+  expect error(reading, 1.0, 40.0) <= reading.uncertainty < 0.02
+}
+
 // Reads two sensors at exactly 50 samples a turn, with the marks rounded to whole samples.
 fn rounded_spin(at_front: F64, at_back: F64, lead: F64) -> List<Reading> {
   [at_front, at_back].map(strength => {

@@ -27,6 +27,8 @@
   used, though they have to be in range.
 - A turn that differs from the median turn by more than 10% and one sample is refused, as a missed mark,
   a doubled mark or an unsteady speed.
+- Marks that are all whole numbers, or all halves, are taken to have been rounded. The uncertainty
+  includes the error that they could share, which is up to half a sample.
 - A turn in which every sample is the same is refused, as a dead or stuck sensor. So is one from a
   sensor that's too coarse to show anything.
 - A recording is refused as clipped if its highest or lowest value is commoner than the next eight

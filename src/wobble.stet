@@ -5,13 +5,14 @@ import ./clipping { is_clipped }
 import ./phasor { Phasor }
 import ./problem { Problem }
 import ./recording
+import ./rounding
 
 // A once-per-turn vibration. `strength` is its peak, in the samples' unit. `angle` is how many
 // degrees the drum has turned past its mark when that peak comes.
 pub data Wobble { strength: F64, angle: F64 }
 
 // What one sensor showed at one speed. The true wobble is within `uncertainty` of this one 99 times
-// in 100, to judge by how much the turns differed.
+// in 100, to judge by how much the turns differed and by whether the marks were rounded.
 pub data Reading { rpm: F64, wobble: Wobble, uncertainty: F64 }
 
 pub fn Wobble.of(phasor: Phasor) -> Wobble {
@@ -75,10 +76,13 @@ export fn measure(samples: [F64], sample_rate: F64, marks: [F64]) -> Reading fai
   for wobble in wobbles { total = total.plus(wobble) }
   mean = total.scaled(1.0 / count)
 
+  duration = math.sum_of(turns, turn => turn.length)
+  radians_out = tau * rounding.shared_error(marks) * count / duration
+
   Reading {
-    rpm: 60.0 * sample_rate * count / math.sum_of(turns, turn => turn.length),
+    rpm: 60.0 * sample_rate * count / duration,
     wobble: Wobble.of(mean),
-    uncertainty: uncertainty_of(mean, wobbles),
+    uncertainty: uncertainty_of(mean, wobbles) + mean.length() * radians_out,
   }
 }
 

@@ -1,0 +1,49 @@
+// Works out how far out of step marks may be, if the station rounded them.
+//
+// At most speeds the errors differ from turn to turn, and average out. But if a turn is, say, just
+// 50 samples long, every mark is out by the same amount, and the turns agree on a wrong angle.
+
+import math
+
+// Returns how many samples early or late the turns may be, on average. That's at most a half.
+pub fn shared_error(marks: [F64]) -> F64 {
+  require marks.size >= 2
+
+  if not (marks.all(is_whole) or marks.all(mark => is_whole(mark + 0.5))) { return 0.0 }
+
+  // At a steady speed the true marks lie on a straight line, whose middle is their mean. It passes
+  // within half a sample of each rounded one, so the more those stray, the less room it has.
+  mean = (math.sum(marks) - (marks[0] + marks[marks.size - 1]) / 2.0) / F64(marks.size - 1)
+  latest = highest_line_under(marks) + 0.5
+  earliest = -highest_line_under(marks.map(mark => -mark)) - 0.5
+  max(max(latest - mean, mean - earliest), 0.0)
+}
+
+fn is_whole(mark: F64) -> Bool { mark == mark.floor() }
+
+type Point { x: F64, y: F64 }
+
+// Returns how high a straight line can be at the middle of the values, while it's above none.
+fn highest_line_under(values: [F64]) -> F64 {
+  // These are the corners of the values' lower convex hull.
+  var corners = List<Point>()
+  for at, y in values {
+    next = Point { x: F64(at), y }
+    while corners is [.., before, last] and last.y >= height_at(last.x, before, next) {
+      _ = corners.pop()
+    }
+
+    corners.push(next)
+  }
+
+  // The hull bends upward, so the side that spans the middle is the highest one there.
+  middle = F64(values.size - 1) / 2.0
+  var height = -F64.infinity()
+  for at in 1..corners.size {
+    height = max(height, height_at(middle, corners[at - 1], corners[at]))
+  }
+
+  height
+}
+
+fn height_at(x: F64, a: Point, b: Point) -> F64 { a.y + (b.y - a.y) * (x - a.x) / (b.x - a.x) }

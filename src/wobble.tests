@@ -65,6 +65,11 @@ test "the angle follows the marks while the speed drifts" {
   expect error(reading, 1.0, 123.0) < 0.001
 }
 
+test "an offset that drifts doesn't hide a wobble" {
+  reading = record(30, 100.0, angle => wave(0.3, 90.0, angle) + angle / tau).measured()
+  expect error(reading, 0.3, 90.0) < 1e-9
+}
+
 test "the uncertainty covers the true wobble about 99 times in 100" {
   turns = each(2, 5, 40)
   var rng = random.new(1), misses = 0

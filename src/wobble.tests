@@ -70,6 +70,28 @@ test "an offset that drifts doesn't hide a wobble" {
   expect error(reading, 0.3, 90.0) < 1e-9
 }
 
+test "no steady drift changes a reading, whatever else the sensor shows" {
+  var rng = random.new(each(0..200))
+  (turns, period) = (rng.between(2, 30), 3.0 + 100.0 * rng.float().powi(3))
+  (peak, drift) = (360.0 * rng.float(), 10.0 * rng.normal())
+  var recording =
+    record(turns, period, angle => wave(1.0, peak, angle) + rng.normal(), speedup: 0.001)
+  still = recording.measured()
+  for at, edit sample in recording.samples { sample += drift * F64(at) / period }
+  drifting = recording.measured()
+  expect error(drifting, still.wobble.strength, still.wobble.angle) < 1e-9
+  expect drifting.uncertainty.is_near(still.uncertainty, 1e-9)
+}
+
+test "the uncertainty covers what a settling sensor does, however fast it settles" {
+  (turns, time_constant) = (each(2, 5, 30), each(1.0, 3.0, 10.0, 30.0, 300.0))
+  reading = record(turns, 83.7, angle => {
+    wave(0.3, 90.0, angle) + 20.0 * (-angle / tau / time_constant).exp()
+  }).measured()
+
+  expect error(reading, 0.3, 90.0) <= reading.uncertainty
+}
+
 test "the uncertainty covers the true wobble about 99 times in 100" {
   turns = each(2, 5, 40)
   var rng = random.new(1), misses = 0

@@ -33,8 +33,8 @@
   sensor that's too coarse to show anything.
 - A recording is refused as clipped if its highest or lowest value is commoner than the next eight
   values together. A wave that spans only a few of the converter's steps, with no noise, can look so.
-- The station has to filter out vibration above half its sample rate, and let its sensors settle. A
-  steady offset does no harm, but one that drifts reads as a little wobble.
+- The station has to filter out vibration above half its sample rate. An offset does no harm, even if
+  it drifts steadily. One that's still settling adds to the error and to the uncertainty.
 - A reading that the station makes up itself is taken at its word, so a spin of zeros meets any target.
 - A spin has at least two readings. Each has to be within the speed tolerance, 2% by default, of the
   same reading in the calibration's plain spin. Readings aren't rescaled for a difference in speed.

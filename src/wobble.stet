@@ -69,7 +69,7 @@ export fn measure(samples: [F64], sample_rate: F64, marks: [F64]) -> Reading fai
   if turns.find_where(turn => is_flat(turn.samples)) is some(at) { fail :flat_turn(at) }
   if is_clipped(samples_between(samples, marks, 0, marks.size - 1)) { fail :clipped }
 
-  wobbles = turns.map(fit_turn)
+  wobbles = fit_turns(turns)
   count = F64(turns.size)
 
   var total = Phasor {}
@@ -86,9 +86,9 @@ export fn measure(samples: [F64], sample_rate: F64, marks: [F64]) -> Reading fai
   }
 }
 
-// The samples from one mark to the next. `lead` is the time from the mark to the first of them, and
-// `length` is the time between the marks. Both are counted in samples.
-type Turn { samples: [F64], lead: F64, length: F64 }
+// The samples from one mark to the next. `start` is the first of those marks, and `length` is the
+// time between them. Both are counted in samples.
+type Turn { samples: [F64], start: F64, length: F64 }
 
 spec fn follow_marks(turns: [Turn], samples: [F64], marks: [F64]) -> Bool {
   turns.size < marks.size and every at in 1..turns.size + 1 {
@@ -126,7 +126,7 @@ fn find_turns(samples: [F64], marks: [F64]) -> List<Turn> fails Problem {
     (start, end) = (marks[at - 1], marks[at])
     within = samples_between(samples, marks, at - 1, at)
     if end <= start { fail :bad_mark(at) }
-    turns.push(Turn { samples: within, lead: start.ceil() - start, length: end - start })
+    turns.push(Turn { samples: within, start, length: end - start })
   }
 
   median = turns.sorted_by(turn => turn.length)[turns.size / 2].length
@@ -168,17 +168,33 @@ fn samples_between(samples: [F64], marks: [F64], from: Size, to: Size) -> [F64] 
 
 fn is_flat(samples: [F64]) -> Bool { samples.all(sample => sample == samples[0]) }
 
-// Fits `offset + a cos(angle) + b sin(angle)` to a turn by least squares, and returns a + bi. A
-// Fourier sum would let the offset leak in, since a turn is seldom a whole number of samples.
-fn fit_turn(turn: Turn) -> Phasor {
-  count = F64(turn.samples.size)
-  offset = math.sum(turn.samples) / count
+// Returns each turn's wobble. Within one turn a drifting offset looks like a wobble too, so the
+// drift is found from how the offset moves between the first turn and the last, and taken out.
+fn fit_turns(turns: [Turn]) -> List<Phasor> {
+  require turns.size >= 2
 
-  // Each is a sum of products of c (the cosine), s (the sine) and x (the sample).
-  var c = 0.0, s = 0.0, cc = 0.0, cs = 0.0, ss = 0.0, xc = 0.0, xs = 0.0
+  fits = turns.map(fit_turn)
+  (first, last) = (fits[0], fits[fits.size - 1])
+  drift = (last.offset - first.offset) / (last.middle - first.middle)
+  fits.map(fit => fit.wobble.minus(fit.wobble_of_drift.scaled(drift)))
+}
+
+// `offset` is the one at the position `middle`. `wobble_of_drift` is what a drift of 1 with each
+// sample would add to `wobble`.
+type Fit { middle: F64, offset: F64, wobble: Phasor, wobble_of_drift: Phasor }
+
+// Fits `offset + a cos(angle) + b sin(angle)` to a turn by least squares, and its wobble is a + bi.
+// A Fourier sum would let the offset leak in, since a turn is seldom a whole number of samples.
+fn fit_turn(turn: Turn) -> Fit {
+  count = F64(turn.samples.size)
+  mean = math.sum(turn.samples) / count
+  (lead, half) = (turn.start.ceil() - turn.start, (count - 1.0) / 2.0)
+
+  // Each is a sum of products of c (the cosine), s (the sine), x (the sample) and t (the time).
+  var c = 0.0, s = 0.0, cc = 0.0, cs = 0.0, ss = 0.0, xc = 0.0, xs = 0.0, tc = 0.0, ts = 0.0
   for at, sample in turn.samples {
-    angle = tau * (turn.lead + F64(at)) / turn.length
-    (cosine, sine, x) = (angle.cos(), angle.sin(), sample - offset)
+    angle = tau * (lead + F64(at)) / turn.length
+    (cosine, sine, x, t) = (angle.cos(), angle.sin(), sample - mean, F64(at) - half)
     c += cosine
     s += sine
     cc += cosine * cosine
@@ -186,13 +202,23 @@ fn fit_turn(turn: Turn) -> Phasor {
     ss += sine * sine
     xc += x * cosine
     xs += x * sine
+    tc += t * cosine
+    ts += t * sine
   }
 
   // Taking out the means of the cosine and the sine leaves two equations.
   cc -= c * c / count
   cs -= c * s / count
   ss -= s * s / count
-  Phasor { re: xc * ss - xs * cs, im: xs * cc - xc * cs }.scaled(1.0 / (cc * ss - cs * cs))
+  scale = 1.0 / (cc * ss - cs * cs)
+  wobble = Phasor { re: xc * ss - xs * cs, im: xs * cc - xc * cs }.scaled(scale)
+
+  Fit {
+    middle: turn.start.ceil() + half,
+    offset: mean - (wobble.re * c + wobble.im * s) / count,
+    wobble,
+    wobble_of_drift: Phasor { re: tc * ss - ts * cs, im: ts * cc - tc * cs }.scaled(scale),
+  }
 }
 
 // Returns the radius of the mean's 99% confidence circle. The squared error over the squared

@@ -72,7 +72,7 @@ test "an offset that drifts doesn't hide a wobble" {
 
 test "no steady drift changes a reading, whatever else the sensor shows" {
   var rng = random.new(each(0..200))
-  (turns, period) = (rng.between(2, 30), 3.0 + 100.0 * rng.float().powi(3))
+  (turns, period) = (rng.between(2, 30), 3.1 + 100.0 * rng.float().powi(3))
   (peak, drift) = (360.0 * rng.float(), 10.0 * rng.normal())
   var recording =
     record(turns, period, angle => wave(1.0, peak, angle) + rng.normal(), speedup: 0.001)

@@ -4,13 +4,34 @@ set -eu
 
 stet build --lib c balance.stet -o dist/c
 
+flags="-O2 -Wall -Wextra -Werror -fsanitize=address,undefined -fno-sanitize-recover=all -iquote dist/c"
+
+# Builds the named caller, along with any other files that are given.
 compile() {
-  cc -O2 -Wall -Wextra -Werror -fsanitize=address,undefined -fno-sanitize-recover=all -iquote dist/c \
-    "hosts/c/$1.c" hosts/c/rig.c dist/c/balance_rt.c dist/c/libbalance.a -pthread -lm -o "dist/$1"
+  name=$1
+  shift
+  cc $flags "hosts/c/$name.c" "$@" hosts/c/rig.c dist/c/balance_rt.c dist/c/libbalance.a -pthread -lm -o "dist/$name"
 }
 
 compile station
 dist/station
+
+cc $flags -Drig_spin=faulty_spin -c hosts/c/station.c -o dist/station.o
+compile faults dist/station.o
+
+# With this fault, the station has to exit with 1 and end by saying this.
+expect_stop() {
+  status=0
+  FAULT=$1 dist/faults >dist/faults.out 2>dist/faults.err || status=$?
+  said=$(cat dist/faults.out dist/faults.err | tail -n 1)
+  if [ $status != 1 ] || [ "$said" != "$2" ]; then
+    echo "fault $1: the station exited with $status, and said: $said" >&2
+    exit 1
+  fi
+}
+
+expect_stop none "The drum fails."
+expect_stop every_other_mark "Refused: the marks give 300 rpm, but the motor was set to 600"
 
 compile tests
 dist/tests

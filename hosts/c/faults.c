@@ -1,0 +1,28 @@
+// Spoils the station's last spin, to test that it doesn't pass a drum that's out of balance.
+// station.c is compiled with `-Drig_spin=faulty_spin`, and $FAULT names the fault.
+#include <stdlib.h>
+#include <string.h>
+#include "rig.h"
+
+// The plain spin and the two trials come first, at three speeds each.
+enum { GOOD_RECORDINGS = 9 };
+
+static int fault_is(const char *name) { return strcmp(getenv("FAULT"), name) == 0; }
+
+void faulty_spin(double rpm, Recording *recording) {
+  static int made = 0;
+  if (made++ < GOOD_RECORDINGS) {
+    rig_spin(rpm, recording);
+    return;
+  }
+
+  // The drum has lost a weight, which takes it to about twice the pass limit.
+  rig_load_drum(2);
+  rig_add_mass(RIG_FRONT, 30, 5);
+  rig_spin(rpm, recording);
+
+  if (fault_is("every_other_mark")) {
+    recording->mark_count /= 2;
+    for (size_t at = 0; at < recording->mark_count; at++) recording->marks[at] = recording->marks[2 * at];
+  }
+}

@@ -31,7 +31,10 @@ expect_stop() {
 }
 
 expect_stop none "The drum fails."
-expect_stop every_other_mark "Refused: the marks give 300 rpm, but the motor was set to 600"
+expect_stop tolerable_motor "The drum fails."
+for fault in every_other_mark:300 two_marks_a_turn:1200 slow_motor:240 slightly_slow_motor:585 slightly_fast_motor:615; do
+  expect_stop "${fault%:*}" "Refused: the marks give ${fault#*:} rpm, but the motor was set to 600"
+done
 
 compile tests
 dist/tests

@@ -19,7 +19,17 @@ void faulty_spin(double rpm, Recording *recording) {
   // The drum has lost a weight, which takes it to about twice the pass limit.
   rig_load_drum(2);
   rig_add_mass(RIG_FRONT, 30, 5);
+  if (fault_is("slow_motor")) rpm *= 0.4;
+  if (fault_is("slightly_slow_motor")) rpm *= 0.975;
+  if (fault_is("slightly_fast_motor")) rpm *= 1.025;
+  if (fault_is("tolerable_motor")) rpm *= 0.985;
   rig_spin(rpm, recording);
+
+  if (fault_is("two_marks_a_turn")) {
+    double first = recording->marks[0], half_turn = (recording->marks[1] - first) / 2;
+    recording->mark_count = 2 * recording->mark_count - 1;
+    for (size_t at = 0; at < recording->mark_count; at++) recording->marks[at] = first + at * half_turn;
+  }
 
   if (fault_is("every_other_mark")) {
     recording->mark_count /= 2;

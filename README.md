@@ -48,7 +48,7 @@ stay the same for a turn, or that pile up at their highest or lowest value. Thes
 - Peaks that were squashed softly, or clipped before a filter or before noise was added, which read
   too weak. So may clipping that touches very few samples, or a noiseless wave that repeats exactly.
 - Marks that are all wrong in the same way, such as two on every turn. Those give the wrong `rpm`, so
-  compare it with the motor's.
+  compare it with the motor's, as station.c does.
 
 **Set the target a little below your pass limit.** The search stops adding weights once every reading
 is within it. A target of 0 asks for the quietest drum, but lets no reading rise at all, so a sensor

@@ -1,4 +1,5 @@
 // A small test station, which balances one drum on a simulated rig.
+#include <math.h>
 #include <stdio.h>
 #include <stdlib.h>
 #include "balance.h"
@@ -18,6 +19,13 @@ static void give_up(const balance_Problem *problem) {
   exit(1);
 }
 
+// A slow motor, or marks that are all wrong in the same way, can make a bad drum read as quiet.
+static void check_speed(double rpm, double motor_rpm) {
+  if (fabs(rpm - motor_rpm) <= balance_default_tolerances().speed * motor_rpm) return;
+  fprintf(stderr, "Refused: the marks give %.0f rpm, but the motor was set to %.0f\n", rpm, motor_rpm);
+  exit(1);
+}
+
 // Runs the drum at each speed, and takes a reading from each sensor.
 static Spin spin(void) {
   static Recording recording;
@@ -29,6 +37,7 @@ static Spin spin(void) {
       balance_F64Slice marks = {recording.marks, recording.mark_count};
       balance_ReadingOrProblem reading = balance_measure(samples, RIG_SAMPLE_RATE, marks);
       if (reading.kind != balance_ReadingOrProblem_ok) give_up(&reading.failed);
+      check_speed(reading.ok.rpm, speeds[speed]);
       result.readings[speed * RIG_ENDS + sensor] = reading.ok;
     }
   }

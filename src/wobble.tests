@@ -117,6 +117,11 @@ test "a sensor that sticks for one turn is refused" {
   expect recording.measured() fails :flat_turn(at) and at == turn
 }
 
+test "a sensor that sticks for nearly two turns is refused, though neither is flat throughout" {
+  recording = record(3, 100.0, angle => if 0.05 < angle / tau < 1.95 { 0.0 } else { angle.cos() })
+  expect recording.measured() fails :flat_turn(0)
+}
+
 test "a balanced drum has no wobble, however faintly its sensor hums" {
   hum = each(1.0, 1e-9)
   reading = record(3, 10.0, angle => 7.0 + wave(hum, 0.0, 2.0 * angle)).measured()

@@ -59,6 +59,26 @@ pub spec fn has_dead_turn(samples: [F64], marks: [F64]) -> Bool {
   }
 }
 
+// They stay the same for as long as one of the turns lasts, starting anywhere between the marks.
+pub spec fn has_stuck_stretch(samples: [F64], marks: [F64]) -> Bool {
+  any at in 1..marks.size {
+    stays_the_same(
+      between(samples, marks[0], marks[marks.size - 1]),
+      between(samples, marks[at - 1], marks[at]).size,
+    )
+  }
+}
+
+pub spec fn stays_the_same(samples: [F64], length: Int) -> Bool {
+  any start in 0..samples.size { is_stuck_from(samples, start, length) }
+}
+
+pub spec fn is_stuck_from(samples: [F64], start: Int, length: Int) -> Bool {
+  0 <= start
+    and start + length <= samples.size
+    and every at in start + 1..start + length { samples[at] == samples[at - 1] }
+}
+
 pub spec fn between(samples: [F64], start: F64, end: F64) -> [F64] {
   first = start.ceil().to_int(0, samples.size) else return []
   past = end.ceil().to_int(first, samples.size) else return []

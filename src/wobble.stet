@@ -54,6 +54,7 @@ export fn measure(samples: [F64], sample_rate: F64, marks: [F64]) -> Reading fai
 
   claim if succeeds { not recording.has_missed_mark(marks) }
   claim if succeeds { not recording.has_dead_turn(samples, marks) }
+  claim if succeeds { not recording.has_stuck_stretch(samples, marks) }
 
   // A recording that has none of those faults is measured, unless it looks clipped.
   claim if recording.is_sound(samples, sample_rate, marks) {

@@ -122,6 +122,16 @@ test "a sensor that sticks for nearly two turns is refused, though neither is fl
   expect recording.measured() fails :flat_turn(0)
 }
 
+test "a sensor that sticks is refused once that lasts a turn, wherever it starts" {
+  // The turns have 20 samples each, from sample 3 on.
+  start = each(0..=60)
+  var recording = record(4, 20.0, angle => angle.cos())
+  for at in 0..19 { recording.samples[3 + start + at] = 0.1 }
+  _ = recording.measured()
+  recording.samples[3 + start + 19] = 0.1
+  expect recording.measured() fails :flat_turn(at) and at == start / 20
+}
+
 test "a balanced drum has no wobble, however faintly its sensor hums" {
   hum = each(1.0, 1e-9)
   reading = record(3, 10.0, angle => 7.0 + wave(hum, 0.0, 2.0 * angle)).measured()

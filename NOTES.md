@@ -29,8 +29,8 @@
   a doubled mark or an unsteady speed.
 - Marks that are all whole numbers, or all halves, are taken to have been rounded. The uncertainty
   includes the error that they could share, which is up to half a sample.
-- A turn in which every sample is the same is refused, as a dead or stuck sensor. So is one from a
-  sensor that's too coarse to show anything.
+- A recording is refused, as from a dead or stuck sensor, if its samples stay the same for as long as
+  its shortest turn, starting anywhere. So is one from a sensor that's too coarse to show anything.
 - A recording is refused as clipped if its highest or lowest value is commoner than the next eight
   values together. A wave that spans only a few of the converter's steps, with no noise, can look so.
 - The station has to filter out vibration above half its sample rate. An offset does no harm, even if

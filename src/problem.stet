@@ -55,7 +55,7 @@ export fn Problem.message(self) -> Text {
     :bad_bin(at) => "the mass of bin {at} is out of range"
     :bad_slot(at) => "the angle of slot {at} is out of range"
     :repeated_slot(at) => "slot {at} is in the same place as an earlier one"
-    :flat_turn(at) => "the samples never change in the turn after mark {at}: check the sensor"
+    :flat_turn(at) => "the samples stop changing in the turn after mark {at}: check the sensor"
     :clipped => "the recording's peaks are cut off: check the sensor's range"
   }
 }

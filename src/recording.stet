@@ -7,7 +7,7 @@ pub spec fn is_sound(samples: [F64], sample_rate: F64, marks: [F64]) -> Bool {
   has_usable_numbers(samples, sample_rate)
     and has_whole_turns(samples, marks)
     and is_very_steady(marks)
-    and not has_dead_turn(samples, marks)
+    and not has_stuck_stretch(samples, marks)
 }
 
 pub spec fn has_usable_numbers(samples: [F64], sample_rate: F64) -> Bool {
@@ -51,15 +51,7 @@ pub spec fn has_missed_mark(marks: [F64]) -> Bool {
   }
 }
 
-// The samples stay the same from one mark to the next.
-pub spec fn has_dead_turn(samples: [F64], marks: [F64]) -> Bool {
-  any at in 1..marks.size {
-    turn = between(samples, marks[at - 1], marks[at])
-    every sample in turn { sample == turn[0] }
-  }
-}
-
-// They stay the same for as long as one of the turns lasts, starting anywhere between the marks.
+// The samples stay the same for as long as one of the turns, starting anywhere between the marks.
 pub spec fn has_stuck_stretch(samples: [F64], marks: [F64]) -> Bool {
   any at in 1..marks.size {
     stays_the_same(

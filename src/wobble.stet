@@ -53,7 +53,6 @@ export fn measure(samples: [F64], sample_rate: F64, marks: [F64]) -> Reading fai
   }
 
   claim if succeeds { not recording.has_missed_mark(marks) }
-  claim if succeeds { not recording.has_dead_turn(samples, marks) }
   claim if succeeds { not recording.has_stuck_stretch(samples, marks) }
 
   // A recording that has none of those faults is measured, unless it looks clipped.
@@ -67,8 +66,13 @@ export fn measure(samples: [F64], sample_rate: F64, marks: [F64]) -> Reading fai
   turns = find_turns(samples, marks)
 
   // A dead or stuck sensor would pass for a drum that's perfectly balanced.
-  if turns.find_where(turn => is_flat(turn.samples)) is some(at) { fail :flat_turn(at) }
-  if is_clipped(samples_between(samples, marks, 0, marks.size - 1)) { fail :clipped }
+  used = samples_between(samples, marks, 0, marks.size - 1)
+  shortest = turns.min_by(turn => turn.samples.size) else panic("there are at least two turns")
+  if find_stuck(used, shortest.samples.size) is some(start) {
+    fail :flat_turn(marks.count(mark => mark <= marks[0].ceil() + F64(start)) - 1)
+  }
+
+  if is_clipped(used) { fail :clipped }
 
   wobbles = fit_turns(turns)
   count = F64(turns.size)
@@ -167,7 +171,25 @@ fn samples_between(samples: [F64], marks: [F64], from: Size, to: Size) -> [F64] 
   samples[first..past]
 }
 
-fn is_flat(samples: [F64]) -> Bool { samples.all(sample => sample == samples[0]) }
+// Returns where the samples first stay the same for `length` in a row.
+fn find_stuck(samples: [F64], length: Size) -> Size? {
+  claim (result is not none) == recording.stays_the_same(samples, length)
+  claim if result is some(start) { recording.is_stuck_from(samples, start, length) }
+
+  var start = 0
+  for at, sample in samples {
+    invariant 0 <= start <= at and (at == 0 or start < at)
+    invariant if at > 0 { at - start < length }
+    invariant start == 0 or samples[start] != samples[start - 1]
+    invariant every i in start + 1..at { samples[i] == samples[i - 1] }
+    invariant every i in 0..start { not recording.is_stuck_from(samples, i, length) }
+
+    if at > 0 and sample != samples[at - 1] { start = at }
+    if at + 1 - start >= length { return start }
+  }
+
+  none
+}
 
 // Returns each turn's wobble. Within one turn a drifting offset looks like a wobble too, so the
 // drift is found from how the offset moves between the first turn and the last, and taken out.

@@ -85,6 +85,18 @@ test "a plan that meets the target beats a quieter one that doesn't" {
   expect drum.suggestion(rings(2), plenty([5.0]), 1, target: 9.5).weights() == [front(5.0, 180.0)]
 }
 
+test "a plan that meets the target beats a quieter one that misses it by a rounding error" {
+  // The weight leaves a hair over 10 and 0 if it goes at the back, and 9 and 5 at the front.
+  var drum = simple_drum([front(50.0, 0.0), back(5.0, 0.0)])
+  drum.responses[0].front = wobble(0.2, 0.0)
+  var plain = drum.spin()
+  plain[0].wobble.strength = 10.000000000000002
+
+  job = Job { slots: rings(2), stock: plenty([5.0]), max_weights: 1, target: 10.0 }
+  suggestion = suggest(drum.calibration(), plain, job)
+  expect suggestion.weights() == [front(5.0, 180.0)] and suggestion.meets_target
+}
+
 test "one speed isn't made worse for the sake of the others, unless it stays within the target" {
   var drum = simple_drum([front(20.0, 0.0)])
   drum.responses.push(Response { rpm: 600.0, front: wobble(0.1, 0.0), back: wobble(0.0, 0.0) })

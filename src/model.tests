@@ -114,3 +114,31 @@ test "on a small drum, the suggestion is the best that the rules permit" {
   expect suggestion.overall_after.is_near(best.loudness, 1e-9)
   expect suggestion.meets_target == best.meets_target and weights.size == best.count
 }
+
+test "a target on the line is met if any plan's prediction meets it" {
+  var rng = random.new(each(0..100))
+  drum = random_drum(edit rng)
+  (calibration, plain) = (drum.calibration(), drum.spin())
+  slots = List.filled_by(4, at => {
+    Slot { end: End.all[at % 2], angle: 360.0 * rng.float(), is_allowed: true }
+  })
+
+  stock = List.filled_by(2, _ => Bin { grams: 1.0 + 15.0 * rng.float(), count: 4 })
+  job = Job { slots, stock, max_weights: u32(rng.between(1, 5)), target: 0.0 }
+
+  // Each helpful plan's loudest reading is a target that can just be met.
+  var peaks = List<F64>()
+  for filling in all_fillings(job) {
+    weights = weights_in(job, filling)
+    if loudness(drum.spin(weights)) > loudness(plain) { continue }
+    strengths = calibration.predict(plain, weights).map(wobble => wobble.strength)
+    peaks.push(strengths.max() else panic("there are six readings"))
+  }
+
+  for peak in peaks {
+    for target in [peak, peak.nextafter(0.0)] {
+      suggestion = suggest(calibration, plain, Job { ..job, target })
+      expect suggestion.meets_target == peaks.any(other => other <= target)
+    }
+  }
+}

@@ -11,7 +11,7 @@ import ./problem { Problem }
 import ./shortlist { Shortlist }
 import ./weight { Weight }
 import ./wobble { Reading, Wobble, wobbles_of }
-import ./scorer { Scorer }
+import ./scorer { Score, Scorer }
 
 pub data Suggestion {
   // The weights to fit, in the order of their slots.
@@ -124,9 +124,13 @@ fn Search.run(self, width: Size) -> Suggestion {
         if not @job.can_add(plan, choice) { continue }
 
         longer = @job.extended(plan, choice)
-        if may_win and @assess_if_helpful(longer) is some(better) {
-          best = better
-          scorer.record = score
+        if may_win and @assess_if_helpful(longer) is some(helpful) {
+          // The score allows for rounding, so it may pass a plan that's just over the target.
+          confirmed = Score { ..score, meets_target: helpful.meets_target }
+          if scorer.beats_record(confirmed) {
+            best = helpful
+            scorer.record = confirmed
+          }
         }
 
         if shortlist.wants(score.rank()) { shortlist.offer(longer, score.rank()) }

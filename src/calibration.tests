@@ -286,6 +286,18 @@ test "ends that affect every reading in nearly the same proportion are refused" 
   expect drum.calibration() fails :trials_too_similar
 }
 
+test "ends that act alike are refused even if the rig is said to repeat all but exactly" {
+  var drum = seeded_drum(1)
+  for edit response in drum.responses { response.back = response.front }
+  spins = Spins {
+    plain: drum.spin(),
+    first: drum.spin(first_weights),
+    second: drum.spin(second_weights),
+  }
+
+  expect spins.learn(Tolerances { repeatability: 1e-20 }) fails :trials_too_similar
+}
+
 test "no errors within the uncertainties let ends that act alike pass for different" {
   var rng = random.new(5)
   for _ in 0..1000 {

@@ -298,6 +298,29 @@ test "ends that act alike are refused even if the rig is said to repeat all but 
   expect spins.learn(Tolerances { repeatability: 1e-20 }) fails :trials_too_similar
 }
 
+test "no tolerance lets ends that act alike pass for different, in any unit" {
+  var rng = random.new(each(0..100))
+  var drum = random_drum(edit rng)
+  (unit, scale, turn) =
+    (F64.pow(10.0, 40.0 * rng.float() - 20.0), 3.0 * rng.float(), 360.0 * rng.float())
+  for edit response in drum.responses {
+    response.front.strength *= unit
+    response.back = Wobble {
+      strength: scale * response.front.strength,
+      angle: response.front.angle + turn,
+    }
+  }
+
+  spins = Spins {
+    plain: drum.spin(),
+    first: drum.spin(first_weights),
+    second: drum.spin(second_weights),
+  }
+
+  repeatability = each(1e-9, 1e-14, 1e-16, 1e-300)
+  expect spins.learn(Tolerances { repeatability }) fails :trials_too_similar
+}
+
 test "no errors within the uncertainties let ends that act alike pass for different" {
   var rng = random.new(5)
   for _ in 0..1000 {

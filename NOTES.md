@@ -38,6 +38,7 @@
 - A reading that the station makes up itself is taken at its word, so a spin of zeros meets any target.
 - A spin has at least two readings. Each has to be within the speed tolerance, 2% by default, of the
   same reading in the calibration's plain spin. Readings aren't rescaled for a difference in speed.
+- A repeatability below 1e-12 counts as 1e-12.
 - There are exactly two trials. Their weights can be any mass at any angle, and needn't be stocked.
 - Trial weights are refused if both trials share them between the ends in nearly the same way, or if
   one trial's nearly cancel out. Against a weight at one end, more than a tenth of the other trial's

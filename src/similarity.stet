@@ -11,6 +11,10 @@ const margin = 3.0
 // No spin is trusted beyond this, so a difference that counts can be squared without underflow.
 const min_doubt = 1e-30
 
+// However well the rig repeats, a reading is in doubt by this fraction. Otherwise the rounding in
+// these sums could pass for a difference.
+const rounding = 1e-12
+
 // A spin's readings, and how far from the truth they may be, taken together.
 type Estimate { wobbles: List<Phasor>, doubt: F64 }
   claim not @doubt < 0.0
@@ -66,7 +70,7 @@ fn estimate(readings: [Reading], plain: [Reading], repeatability: F64) -> Estima
   variance = math.sum_of_pairs(readings, plain, (reading, base) => {
     // An unbalance's force goes with the square of the speed, so 1% faster is 2% stronger.
     ratio = max(reading.rpm, base.rpm) / min(reading.rpm, base.rpm)
-    drift = repeatability + (ratio * ratio - 1.0)
+    drift = max(repeatability, rounding) + (ratio * ratio - 1.0)
     (reading.uncertainty + drift * reading.wobble.strength).powi(2)
   })
 

@@ -25,7 +25,8 @@ pub data Suggestion {
   meets_target: Bool,
 }
 
-// The suggestion's figures are those of its own weights.
+// The suggestion's figures are those of its own weights. This doesn't call `weights_of`, since a
+// slip there would then change the claim too.
 spec fn describes(
   suggestion: Suggestion,
   calibration: Calibration,
@@ -35,7 +36,7 @@ spec fn describes(
   plain.size == calibration.reading_count()
     and identical(
       suggestion.predicted,
-      calibration.wobbles_with(plain, weights_of(suggestion.placements)),
+      calibration.wobbles_with(plain, suggestion.placements.map(placement => placement.weight)),
     )
     and identical(suggestion.overall_before, overall(wobbles_of(plain)))
     and identical(suggestion.overall_after, overall(suggestion.predicted))

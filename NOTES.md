@@ -4,13 +4,22 @@
 - **Is "never worse than adding nothing" about the total, or about each sensor at each speed?** Both
   are kept. The total never rises. A single reading may rise only while it stays within the `target`
   that the station passes, so with a target of 0 none may. The cost of a target of 0 is that one
-  reading that's nearly silent already can rule out weights that would help all the others.
+  reading that's nearly silent already can rule out weights that would help all the others. With a
+  reading that's only noise, 12 of 30 simulated drums kept over half of their vibration.
 - **How similar is "too similar to tell apart"?** The spec gives no figure. A difference has to be more
   than three times what noise, repeatability and a difference in speed could explain. The default
   repeatability, 1%, is a guess that should be checked on the real station.
 - **Can the station say what its sensors' range and noise floor are?** Without them, a recording is
   judged by its samples alone. One that's flat or clipped is refused, but an unplugged sensor that picks
-  up noise passes for a balanced drum, and soft clipping reads too weak.
+  up noise passes for a balanced drum or for a trial weight's effect. Some clipping gets through too, as
+  README.md lists, and reads up to half too weak. With the range, a sample at its end could be refused.
+- **Should a drum pass if its reading is within the limit, but not by its uncertainty?** It does now, in
+  `meets_target` and in station.c, even at 0.1 give or take 50. Adding the uncertainty to the strength
+  would pass fewer bad drums, and fail some good ones.
+- **Does an encoder clock the station's samples?** Its whole-number marks would then be exact, but they're
+  doubted as if they were rounded, by 5% of the strength at 64 samples a turn. An option could say so.
+- **Is 2% close enough in speed?** Readings aren't rescaled, so a spin that's 2% fast can get weights that
+  are 4% too heavy, which the prediction doesn't show. Rescaling needs the rig's own law.
 
 ## Rules that must always hold
 1. I'm only told to fit weights that are in stock, and no more of them than there are.
@@ -19,7 +28,7 @@
 4. The predicted vibration is never worse than adding nothing.
 5. Trial spins that are too similar to tell apart are refused.
 6. The strength and angle are those of the once-per-turn wobble. A broken recording is refused: one
-   with bad numbers, bad or uneven marks, a dead or stuck sensor, or clipped peaks.
+   with bad numbers, bad or uneven marks, or samples that show a stuck sensor or clipped peaks.
 7. Bad numbers from the station get a refusal, and never crash it.
 
 ## Other rules that a user would notice
@@ -32,7 +41,8 @@
 - A recording is refused, as from a dead or stuck sensor, if its samples stay the same for as long as
   its shortest turn, starting anywhere. So is one from a sensor that's too coarse to show anything.
 - A recording is refused as clipped if its highest or lowest value is commoner than the next eight
-  values together. A wave that spans only a few of the converter's steps, with no noise, can look so.
+  values together. With almost no noise, so can be a wave that spans only a few of the converter's
+  steps, or one whose top is flattened by a harmonic.
 - The station has to filter out vibration above half its sample rate. An offset does no harm, even if
   it drifts steadily. One that's still settling adds to the error and to the uncertainty.
 - A reading that the station makes up itself is taken at its word, so a spin of zeros meets any target.
@@ -53,4 +63,5 @@
 - A plan that meets the target beats one that doesn't, and then fewer weights win. If none meets it, the
   quietest wins, and a tie goes to fewer weights. Finding no useful weight isn't a failure.
 - Angles may be any finite number. Those that the library works out are from 0 up to 360.
-- Masses are from a microgram to a tonne. Samples and sample rates go up to 1e20, and strengths to 1e30.
+- Masses are from a microgram to a tonne, so `predict` refuses an ideal correction that weighs nothing.
+- Samples and sample rates go up to 1e20, and strengths to 1e30.

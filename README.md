@@ -11,12 +11,12 @@ out/station
 ```
 The demo balances a simulated drum, and then spins it again to check:
 ```text
-Clip 20 g into slot 13 (front, 195 degrees)
+Clip 10 g into slot 12 (front, 180 degrees)
 ...
  rpm  sensor  before  predicted  measured
- 600  front     4.46       0.06      0.05
+ 600  front     4.46       0.09      0.09
 ...
-1400  back      4.50       0.30      0.31
+1400  back      4.50       0.28      0.29
 
 The drum passes.
 ```
@@ -44,18 +44,27 @@ other way, and its weights would then be wrong.
 
 **Check that the sensors are alive and within their range.** `balance_measure` refuses samples that
 stay the same for a turn, or that pile up at their highest or lowest value. These still get through:
-- An unplugged sensor that picks up noise, which reads as a balanced drum.
+- An unplugged sensor that picks up noise, which reads as a balanced drum. In a trial spin, that passes
+  for the weight's effect and spoils the calibration.
 - Peaks that were squashed softly, or clipped before a filter or before noise was added, which read
-  too weak. So may clipping that touches very few samples, or a noiseless wave that repeats exactly.
+  too weak. So may clipping that touches very few samples.
+- Clipping in a turn that's a whole number of samples, if the noise is about one of the converter's
+  steps or less. With 20 samples a turn or fewer, the wobble can read half as strong as it is.
 - Marks that are all wrong in the same way, such as two on every turn. Those give the wrong `rpm`, so
   compare it with the motor's, as station.c does.
 
+**Sample fast, and time the marks between samples if you can.** Marks that are whole numbers are taken
+to have been rounded, which can add half a sample's worth of angle to the uncertainty, and so call for
+heavier trial weights. With fewer than about 12 samples a turn, up to 4% of a harmonic reads as wobble.
+
 **Set the target a little below your pass limit.** The search stops adding weights once every reading
 is within it. A target of 0 asks for the quietest drum, but lets no reading rise at all, so a sensor
-that's nearly silent can hold the rest back.
+that's nearly silent can hold the rest back. `meets_target` takes no account of uncertainty.
 
 Choosing 4 weights of 6 sizes for 48 slots and 6 readings takes about 0.2 s, and 12 weights of 12 sizes
-for 144 slots and 24 readings about 5 s. Measuring ten million samples takes under 0.2 s.
+for 144 slots and 24 readings about 5 s. Unless the target is met, the time grows with `max_weights`
+even if the answer has fewer, and with no limit those take about 3 s and a minute. Measuring ten million
+samples takes under 0.2 s.
 
 ## What's proved
 - Every suggested weight is a stocked one, in an allowed slot. No slot gets two, no bin gives more than
@@ -74,24 +83,26 @@ for 144 slots and 24 readings about 5 s. Measuring ten million samples takes und
   tested.
 - A recording is only measured if its numbers are in range, and it has two or more turns of at least
   three samples. There's a turn from which none differs by more than 10% and one sample, so none is
-  twice as long as another, as it would be after a missed mark. No turn's samples are all the same.
-  That the turn they're compared with is the median is only tested.
+  twice as long as another, as it would be after a missed mark. The samples never stay the same for
+  as long as a turn. That the turn they're compared with is the median is only tested.
 - A recording that meets those terms, whichever turn the others are compared with, is refused just if
   it looks clipped. What looks clipped is only tested.
 - No call panics, whatever numbers it's given.
 
 ## What's only tested
 - The strength, angle, speed and uncertainty that are measured, on made-up signals with offsets,
-  harmonics, noise and drifting speed.
-- Noticing clipping. A plain wobble that spans 4,000 of a converter's steps is refused before it loses
-  1% of its strength, and peaks that are only flattened by those steps get through.
+  drift, harmonics, noise, a changing speed and rounded marks.
+- Noticing clipping. A plain wobble that spans 4,000 of a converter's steps, at 41.3 or 171.4 samples
+  a turn, is refused before it loses 1% of its strength. A sine wave's peaks that are only flattened by
+  those steps get through.
 - The line between trials that are too similar and those that aren't, from just either side, for noise,
   repeatability, speed and trial weights.
 - Learning, predicting and the ideal correction, against simulated drums, and that their answers are
   finite at the ends of the ranges. No real drum has been tried.
 - How good the suggestions are. On small drums they equal a model that tries every plan. On large ones
-  the search may miss the best plan, and so may miss a target that could just be met.
-- The C interface, from raw samples to a second spin, under the address sanitizer.
+  the search may miss the best plan, and so may miss a target that could be met.
+- The C interface, from raw samples to a second spin, under the address sanitizer. The sample station
+  refuses a last spin that's at the wrong speed.
 
 [hosts/c/quality.c](hosts/c/quality.c) compares the search with every plan of up to 4 weights of 6 sizes
 in 48 slots, at a target of 0. The tests run 20 drums of each kind, and this is one run of 200. A gap is

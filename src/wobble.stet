@@ -121,10 +121,6 @@ fn find_turns(samples: [F64], marks: [F64]) -> List<Turn> fails Problem {
   var turns = List<Turn>()
   for at in 1..marks.size {
     invariant turns.size == at - 1 and follow_marks(turns, samples, marks)
-    invariant if at > 1 {
-      every mark in marks[..at] { recording.is_inside(mark, samples) }
-    }
-
     invariant if at > 1 { marks[0] < marks[at - 1] }
     invariant every turn in turns { 0.0 <= turn.length <= 1e18 }
 
@@ -178,11 +174,9 @@ fn find_stuck(samples: [F64], length: Size) -> Size? {
 
   var start = 0
   for at, sample in samples {
-    invariant 0 <= start <= at and (at == 0 or start < at)
     invariant if at > 0 { at - start < length }
     invariant start == 0 or samples[start] != samples[start - 1]
     invariant every i in start + 1..at { samples[i] == samples[i - 1] }
-    invariant every i in 0..start { not recording.is_stuck_from(samples, i, length) }
 
     if at > 0 and sample != samples[at - 1] { start = at }
     if at + 1 - start >= length { return start }

@@ -41,8 +41,8 @@
 - A recording is refused, as from a dead or stuck sensor, if its samples stay the same for as long as
   its shortest turn, starting anywhere. So is one from a sensor that's too coarse to show anything.
 - A recording is refused as clipped if its highest or lowest value is commoner than the next eight
-  values together. With almost no noise, so can be a wave that spans only a few of the converter's
-  steps, or one whose top is flattened by a harmonic.
+  values together. A good recording with almost no noise can look so, if it spans only a few of the
+  converter's steps or a harmonic flattens its top.
 - The station has to filter out vibration above half its sample rate. An offset does no harm, even if
   it drifts steadily. One that's still settling adds to the error and to the uncertainty.
 - A reading that the station makes up itself is taken at its word, so a spin of zeros meets any target.

@@ -1,14 +1,6 @@
 # Notes
 
 ## Open questions
-- **Is "never worse than adding nothing" about the total, or about each sensor at each speed?** Both
-  are kept. The total never rises. A single reading may rise only while it stays within the `target`
-  that the station passes, so with a target of 0 none may. The cost of a target of 0 is that one
-  reading that's nearly silent already can rule out weights that would help all the others. With a
-  reading that's only noise, 12 of 30 simulated drums kept over half of their vibration.
-- **How similar is "too similar to tell apart"?** The spec gives no figure. A difference has to be more
-  than three times what noise, repeatability and a difference in speed could explain. The default
-  repeatability, 1%, is a guess that should be checked on the real station.
 - **Can the station say what its sensors' range and noise floor are?** Without them, a recording is
   judged by its samples alone. One that's flat or clipped is refused, but an unplugged sensor that picks
   up noise passes for a balanced drum or for a trial weight's effect. Some clipping gets through too, as
@@ -16,16 +8,13 @@
 - **Should a drum pass if its reading is within the limit, but not by its uncertainty?** It does now, in
   `meets_target` and in station.c, even at 0.1 give or take 50. Adding the uncertainty to the strength
   would pass fewer bad drums, and fail some good ones.
-- **Does an encoder clock the station's samples?** Its whole-number marks would then be exact, but they're
-  doubted as if they were rounded, by 5% of the strength at 64 samples a turn. An option could say so.
-- **Is 2% close enough in speed?** Readings aren't rescaled, so a spin that's 2% fast can get weights that
-  are 4% too heavy, which the prediction doesn't show. Rescaling needs the rig's own law.
 
 ## Rules that must always hold
 1. I'm only told to fit weights that are in stock, and no more of them than there are.
 2. I'm only told to use slots that are allowed, and never to put two weights in one slot.
 3. The predicted vibration is that of the very weights that I'm told to fit.
-4. The predicted vibration is never worse than adding nothing.
+4. The predicted vibration is never worse than adding nothing, overall or in any one reading, except
+   that a reading may rise while it stays within the target. With a target of 0, none may.
 5. Trial spins that are too similar to tell apart are refused.
 6. The strength and angle are those of the once-per-turn wobble. A broken recording is refused: one
    with bad numbers, bad or uneven marks, or samples that show a stuck sensor or clipped peaks.
@@ -37,7 +26,8 @@
 - A turn that differs from the median turn by more than 10% and one sample is refused, as a missed mark,
   a doubled mark or an unsteady speed.
 - Marks that are all whole numbers, or all halves, are taken to have been rounded. The uncertainty
-  includes the error that they could share, which is up to half a sample.
+  includes the error that they could share, which is up to half a sample. That goes for an encoder's
+  exact marks too.
 - A recording is refused, as from a dead or stuck sensor, if its samples stay the same for as long as
   its shortest turn, starting anywhere. So is one from a sensor that's too coarse to show anything.
 - A recording is refused as clipped if its highest or lowest value is commoner than the next eight
@@ -47,8 +37,11 @@
   it drifts steadily. One that's still settling adds to the error and to the uncertainty.
 - A reading that the station makes up itself is taken at its word, so a spin of zeros meets any target.
 - A spin has at least two readings. Each has to be within the speed tolerance, 2% by default, of the
-  same reading in the calibration's plain spin. Readings aren't rescaled for a difference in speed.
-- A repeatability below 1e-12 counts as 1e-12.
+  same reading in the calibration's plain spin. Readings aren't rescaled for a difference in speed, so a
+  spin that's 2% fast can get weights that are 4% too heavy.
+- Spins are too similar unless they differ by more than three times what noise, repeatability and a
+  difference in speed could explain. The station sets its repeatability, which is 1% by default. One
+  below 1e-12 counts as 1e-12.
 - There are exactly two trials. Their weights can be any mass at any angle, and needn't be stocked.
 - Trial weights are refused if both trials share them between the ends in nearly the same way, or if
   one trial's nearly cancel out. Against a weight at one end, more than a tenth of the other trial's

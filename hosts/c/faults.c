@@ -9,6 +9,11 @@ enum { GOOD_RECORDINGS = 9 };
 
 static int fault_is(const char *name) { return strcmp(getenv("FAULT"), name) == 0; }
 
+// Leaves nothing but a faint hiss, from this sample on.
+static void unplug(double *samples, int from) {
+  for (int at = from; at < RIG_SAMPLES; at++) samples[at] = 2.5 + 0.1 * rand() / RAND_MAX;
+}
+
 void faulty_spin(double rpm, Recording *recording) {
   static int made = 0;
   if (made++ < GOOD_RECORDINGS) {
@@ -24,6 +29,10 @@ void faulty_spin(double rpm, Recording *recording) {
   if (fault_is("slightly_fast_motor")) rpm *= 1.025;
   if (fault_is("tolerable_motor")) rpm *= 0.985;
   rig_spin(rpm, recording);
+
+  if (fault_is("unplugged")) {
+    for (int sensor = 0; sensor < RIG_ENDS; sensor++) unplug(recording->samples[sensor], 0);
+  }
 
   if (fault_is("two_marks_a_turn")) {
     double first = recording->marks[0], half_turn = (recording->marks[1] - first) / 2;

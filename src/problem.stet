@@ -31,6 +31,8 @@ pub type Problem =
   | repeated_slot(Int)
   | flat_turn(Int)
   | clipped
+  | bad_floor
+  | below_floor(Int)
 
 // Returns a sentence for the station's operator or its log.
 export fn Problem.message(self) -> Text {
@@ -57,5 +59,7 @@ export fn Problem.message(self) -> Text {
     :repeated_slot(at) => "slot {at} is in the same place as an earlier one"
     :flat_turn(at) => "the samples stop changing in the turn after mark {at}: check the sensor"
     :clipped => "the recording's peaks are cut off: check the sensor's range"
+    :bad_floor => "the sensor's floor is negative or isn't finite"
+    :below_floor(at) => "the turn after mark {at} shows less than the floor: check the sensor"
   }
 }

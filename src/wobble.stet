@@ -2,6 +2,7 @@
 
 import math { tau }
 import ./clipping { is_clipped }
+import ./limits { Limits, spread }
 import ./phasor { Phasor }
 import ./problem { Problem }
 import ./recording
@@ -88,6 +89,32 @@ export fn measure(samples: [F64], sample_rate: F64, marks: [F64]) -> Reading fai
     rpm: 60.0 * sample_rate * count / duration,
     wobble: Wobble.of(mean),
     uncertainty: uncertainty_of(mean, wobbles) + mean.length() * radians_out,
+  }
+}
+
+// Measures as `measure` does, but also refuses a recording that's outside the sensor's limits.
+export fn measure_with_limits(
+  samples: [F64],
+  sample_rate: F64,
+  marks: [F64],
+  limits: Limits,
+) -> Reading fails Problem {
+  claim if succeeds { stays_above(limits.floor, samples, marks) }
+
+  // Limits change no reading, and refuse only what breaks them.
+  claim if succeeds { identical(result, measure(samples, sample_rate, marks)) }
+  claim if measure(samples, sample_rate, marks) returns _ {
+    succeeds
+      == (0.0 <= limits.floor <= F64.max_value() and stays_above(limits.floor, samples, marks))
+  }
+
+  measure(samples, sample_rate, marks)
+}
+
+// No turn's spread is below the floor.
+spec fn stays_above(floor: F64, samples: [F64], marks: [F64]) -> Bool {
+  floor == 0.0 or every at in 1..marks.size {
+    spread(recording.between(samples, marks[at - 1], marks[at])) >= floor
   }
 }
 

@@ -330,3 +330,100 @@ test "any recording is refused or gives finite numbers" (samples: [F64; 12], rat
   expect reading.rpm.is_finite() and reading.uncertainty.is_finite()
   expect reading.wobble.strength.is_finite() and 0.0 <= reading.wobble.angle < 360.0
 }
+
+// Records ten turns of 50 samples, and one more sample that's in no turn.
+fn ten_turns(sample: fn(Int) -> F64) -> Recording {
+  marks = List.filled_by(11, turn => F64(50 * turn))
+  Recording { samples: List.filled_by(501, at => sample(at)), marks }
+}
+
+fn Recording.within(self, limits: Limits) -> Reading {
+  measure_with_limits(@samples, 1000.0, @marks, limits)
+}
+
+fn hiss(at: Int) -> F64 { F64(at % 7 - 3) }
+
+fn cosine(at: Int) -> F64 { (tau * F64(at) / 50.0).cos() }
+
+test "an unplugged sensor's hiss is refused if it's below the floor" {
+  recording = ten_turns(hiss)
+  expect recording.within(Limits { floor: 10.0 }) fails :below_floor(0)
+  expect recording.measured().wobble.strength.is_near(0.024, 0.0005)
+  expect recording.within(each(Limits { floor: 1.0 }, Limits {})) == recording.measured()
+}
+
+test "a plug that's loose for one turn is refused, at that turn" {
+  var recording = ten_turns(at => 100.0 + 20.0 * cosine(at))
+  expect recording.within(Limits { floor: 14.0 }).wobble.strength.is_near(20.0, 1e-9)
+  expect recording.within(Limits { floor: 14.2 }) fails :below_floor(0)
+
+  for at in 150..200 { recording.samples[at] = 100.0 + hiss(at) }
+  expect recording.within(Limits {}).wobble.strength.is_near(18.0, 0.05)
+  expect recording.within(Limits { floor: 10.0 }) fails :below_floor(3)
+}
+
+test "a spread that equals the floor is enough, whatever the sensor's offset" {
+  // The mean of these numbers is 0, and their root mean square is 2.
+  pattern = [1.0, -1.0, 3.0, -3.0, 0.0]
+  offset = each(0.0, -2048.0, 1e12)
+  recording = ten_turns(at => offset + pattern[at % 5])
+  expect recording.within(Limits { floor: 2.0 }) == recording.measured()
+  expect recording.within(Limits { floor: F64.nextafter(2.0, 3.0) }) fails :below_floor(0)
+}
+
+// Returns the spread by another route than the library's: from the differences between samples.
+fn spread_by_pairs(samples: [F64]) -> F64 {
+  var total = 0.0
+  for at, a in samples {
+    for b in samples[..at] { total += (a - b) * (a - b) }
+  }
+
+  total.sqrt() / F64(samples.size)
+}
+
+test "the first turn that's below the floor is named, whatever the other turns show" {
+  var rng = random.new(each(0..100))
+  (turns, period) = (rng.between(2, 12), 3.1 + 60.0 * rng.float())
+  var recording = record(turns, period, _ => 1000.0 * rng.normal())
+
+  // Each turn has an offset and a loudness of its own.
+  var spreads = List<F64>()
+  for turn in 0..turns {
+    (offset, loudness) = (100.0 * rng.normal(), 0.1 + rng.float())
+    var inside = List<F64>()
+    for at, edit sample in recording.samples {
+      if not recording.marks[turn] <= F64(at) < recording.marks[turn + 1] { continue }
+      sample = offset + loudness * rng.normal()
+      inside.push(sample)
+    }
+
+    spreads.push(spread_by_pairs(inside))
+  }
+
+  for floor in spreads.flat_map(each => [0.999999 * each, 1.000001 * each]) {
+    if spreads.find_where(each => each < floor) is some(first) {
+      expect recording.within(Limits { floor }) fails :below_floor(at) and at == first
+    } else {
+      expect recording.within(Limits { floor }) == recording.measured()
+    }
+  }
+}
+
+test "a floor that's negative or not finite is refused" {
+  floor = each(-1.0, -1e-300, F64.nan(), F64.infinity(), -F64.infinity())
+  expect ten_turns(hiss).within(Limits { floor }) fails :bad_floor
+}
+
+test "a recording that's refused without limits keeps its reason, whatever they are" {
+  limits = each(Limits { floor: 10.0 }, Limits { floor: -1.0 })
+  expect ten_turns(at => if at / 50 == 4 { 0.5 } else { hiss(at) }).within(limits) fails :flat_turn(
+    4
+  )
+  expect ten_turns(at => cosine(at).clamp(-0.5, 0.5)).within(limits) fails :clipped
+  expect ten_turns(at => if at == 500 { F64.nan() } else { hiss(at) })
+    .within(limits) fails :bad_sample(500)
+
+  var missed = ten_turns(hiss)
+  _ = missed.marks.remove(4)
+  expect missed.within(limits) fails :uneven_turn(3)
+}

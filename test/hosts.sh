@@ -36,7 +36,7 @@ for fault in every_other_mark:300 two_marks_a_turn:1200 slow_motor:240 slightly_
   expect_stop "${fault%:*}" "Refused: the marks give ${fault#*:} rpm, but the motor was set to 600"
 done
 
-expect_stop unplugged "Refused: the turn after mark 0 shows less than the sensor's floor: check the sensor"
+expect_stop unplugged "Refused: the turn after mark 0 shows less than the floor: check the sensor"
 
 compile tests
 dist/tests

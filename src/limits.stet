@@ -1,0 +1,19 @@
+// What a station knows about a sensor, and its samples alone can't show.
+
+import math
+
+// Each is in the samples' unit.
+pub data Limits {
+  // The least spread that the live sensor shows in a turn, on any spinning drum. With 0, any will
+  // do. A turn's spread is the root mean square of its samples about their own mean.
+  floor: F64 = 0.0,
+}
+
+// Returns limits that rule nothing out. Start from these, and set those that you know.
+export fn no_limits() -> Limits { Limits {} }
+
+pub fn spread(samples: [F64]) -> F64 {
+  count = F64(samples.size)
+  mean = math.sum(samples) / count
+  (math.sum_of(samples, sample => (sample - mean) * (sample - mean)) / count).sqrt()
+}

@@ -1,9 +1,7 @@
 # Notes
 
 ## Open questions
-- **Can the station say what its sensors' range and noise floor are?** Without them, a recording is
-  judged by its samples alone. One that's flat or clipped is refused, but an unplugged sensor that picks
-  up noise passes for a balanced drum or for a trial weight's effect. Some clipping gets through too, as
+- **Can the station say what its sensors' range is?** Without it, some clipping gets through, as
   README.md lists, and reads up to half too weak. With the range, a sample at its end could be refused.
 - **Should a drum pass if its reading is within the limit, but not by its uncertainty?** It does now, in
   `meets_target` and in station.c, even at 0.1 give or take 50. Adding the uncertainty to the strength
@@ -19,6 +17,7 @@
 6. The strength and angle are those of the once-per-turn wobble. A broken recording is refused: one
    with bad numbers, bad or uneven marks, or samples that show a stuck sensor or clipped peaks.
 7. Bad numbers from the station get a refusal, and never crash it.
+8. No recording is measured if one of its turns is below the floor that I stated.
 
 ## Other rules that a user would notice
 - A recording needs two whole turns, each at least three samples long. Samples outside the marks aren't
@@ -33,6 +32,8 @@
 - A recording is refused as clipped if its highest or lowest value is commoner than the next eight
   values together. A good recording with almost no noise can look so, if it spans only a few of the
   converter's steps or a harmonic flattens its top.
+- A floor that's negative or not finite is refused. A recording that `measure` refuses keeps that reason
+  under any limits, even bad ones.
 - The station has to filter out vibration above half its sample rate. An offset does no harm, even if
   it drifts steadily. One that's still settling adds to the error and to the uncertainty.
 - A reading that the station makes up itself is taken at its word, so a spin of zeros meets any target.

@@ -26,6 +26,7 @@ Start your own station from [hosts/c/station.c](hosts/c/station.c). out/balance.
 1. `balance_measure` turns one sensor's samples and rotation marks, at one steady speed, into a
    *reading*: speed, strength, angle and uncertainty. A *spin* is an array of readings, one for each
    sensor at each speed, always in the same order and in the same unit.
+   `balance_measure_with_limits` does the same, and also checks the samples against the sensor's limits.
 2. `balance_Calibration_learn` takes a plain spin and two trial spins, usually with a weight at each end
    in turn. The calibration then serves any drum of that model on that rig. To keep it over a restart,
    save the three spins and learn again.
@@ -42,10 +43,18 @@ calibration, a suggestion, a prediction or a message with its `balance_drop_` fu
 point a quarter of a turn *after* the slot at 0. The library can't detect slots that are numbered the
 other way, and its weights would then be wrong.
 
-**Check that the sensors are alive and within their range.** `balance_measure` refuses samples that
-stay the same for a turn, or that pile up at their highest or lowest value. These still get through:
-- An unplugged sensor that picks up noise, which reads as a balanced drum. In a trial spin, that passes
-  for the weight's effect and spoils the calibration.
+**State each sensor's floor.** Without one, an unplugged sensor that picks up noise reads as a balanced
+drum, and in a trial spin it spoils the calibration. Start from `balance_no_limits()`, set `floor`, and
+pass that to `balance_measure_with_limits`. A turn's *spread* is the root mean square of its samples
+about their own mean, and a recording is refused if any turn's spread is below the floor.
+
+To choose a floor, spin your best-balanced drum at the slowest speed, and find the least spread of any
+turn. Then find the greatest with the sensor unplugged and the motor running. Put the floor between the
+two, well clear of both. Noise above the floor still gets through, so if they overlap, no floor can
+tell a dead sensor from a good drum.
+
+With or without limits, samples are refused if they stay the same for a turn, or pile up at their
+highest or lowest value. These still get through:
 - Peaks that were squashed softly, or clipped before a filter or before noise was added, which read
   too weak. So may clipping that touches very few samples.
 - Clipping in a turn that's a whole number of samples, if the noise is about one of the converter's

@@ -1,6 +1,7 @@
 // What a station knows about a sensor, and its samples alone can't show.
 
 import math
+import ./problem { Problem }
 
 // Each is in the samples' unit.
 pub data Limits {
@@ -11,6 +12,14 @@ pub data Limits {
 
 // Returns limits that rule nothing out. Start from these, and set those that you know.
 export fn no_limits() -> Limits { Limits {} }
+
+pub fn Limits.check(self) fails Problem {
+  if not 0.0 <= @floor <= F64.max_value() { fail :bad_floor }
+}
+
+pub fn Limits.is_below_floor(self, turn: [F64]) -> Bool {
+  @floor > 0.0 and not spread(turn) >= @floor
+}
 
 pub fn spread(samples: [F64]) -> F64 {
   count = F64(samples.size)

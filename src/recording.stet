@@ -22,6 +22,10 @@ pub spec fn has_whole_turns(samples: [F64], marks: [F64]) -> Bool {
     and every at in 1..marks.size { marks[at] - marks[at - 1] >= 3.0 }
 }
 
+pub spec fn are_in_order(marks: [F64]) -> Bool {
+  every at in 1..marks.size { marks[at - 1] < marks[at] }
+}
+
 pub spec fn is_inside(mark: F64, samples: [F64]) -> Bool {
   mark.ceil().to_int(0, samples.size) is not none
 }

@@ -53,6 +53,7 @@ export fn measure(samples: [F64], sample_rate: F64, marks: [F64]) -> Reading fai
     recording.has_whole_turns(samples, marks) and recording.is_steady(marks)
   }
 
+  claim if succeeds { recording.are_in_order(marks) }
   claim if succeeds { not recording.has_missed_mark(marks) }
   claim if succeeds { not recording.has_stuck_stretch(samples, marks) }
 
@@ -108,7 +109,16 @@ export fn measure_with_limits(
       == (0.0 <= limits.floor <= F64.max_value() and stays_above(limits.floor, samples, marks))
   }
 
-  measure(samples, sample_rate, marks)
+  // This comes first, so that a recording that's refused without limits keeps its reason.
+  reading = measure(samples, sample_rate, marks)
+  limits.check()
+
+  for at in 1..marks.size {
+    turn = samples_between(samples, marks, at - 1, at)
+    if limits.is_below_floor(turn) { fail :below_floor(at - 1) }
+  }
+
+  reading
 }
 
 // No turn's spread is below the floor.
@@ -132,7 +142,10 @@ spec fn follow_marks(turns: [Turn], samples: [F64], marks: [F64]) -> Bool {
 fn find_turns(samples: [F64], marks: [F64]) -> List<Turn> fails Problem {
   claim if succeeds { recording.has_whole_turns(samples, marks) }
   claim if succeeds { recording.is_steady(marks) }
-  claim if succeeds { marks[0] < marks[marks.size - 1] }
+  claim if succeeds {
+    recording.are_in_order(marks) and marks[0] < marks[marks.size - 1]
+  }
+
   claim if succeeds { not recording.has_missed_mark(marks) }
   claim if succeeds {
     result.size == marks.size - 1 and follow_marks(result, samples, marks)
@@ -149,6 +162,7 @@ fn find_turns(samples: [F64], marks: [F64]) -> List<Turn> fails Problem {
   for at in 1..marks.size {
     invariant turns.size == at - 1 and follow_marks(turns, samples, marks)
     invariant if at > 1 { marks[0] < marks[at - 1] }
+    invariant every done in 1..at { marks[done - 1] < marks[done] }
     invariant every turn in turns { 0.0 <= turn.length <= 1e18 }
 
     (start, end) = (marks[at - 1], marks[at])

@@ -37,6 +37,7 @@ for fault in every_other_mark:300 two_marks_a_turn:1200 slow_motor:240 slightly_
 done
 
 expect_stop unplugged "Refused: the turn after mark 0 shows less than the floor: check the sensor"
+expect_stop loose_plug "Refused: the turn after mark 12 shows less than the floor: check the sensor"
 
 compile tests
 dist/tests

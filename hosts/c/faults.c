@@ -34,6 +34,8 @@ void faulty_spin(double rpm, Recording *recording) {
     for (int sensor = 0; sensor < RIG_ENDS; sensor++) unplug(recording->samples[sensor], 0);
   }
 
+  if (fault_is("loose_plug")) unplug(recording->samples[RIG_BACK], (int)recording->marks[12]);
+
   if (fault_is("two_marks_a_turn")) {
     double first = recording->marks[0], half_turn = (recording->marks[1] - first) / 2;
     recording->mark_count = 2 * recording->mark_count - 1;

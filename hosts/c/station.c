@@ -10,6 +10,9 @@ static const double speeds[SPEEDS] = {600, 1000, 1400};
 static const char *const end_names[RIG_ENDS] = {"front", "back"};
 static const double pass_limit = 0.4;
 
+// The rig's hum and noise alone give a live sensor a spread of over 0.7. An unplugged one has about 0.03.
+static const double sensor_floor = 0.3;
+
 typedef struct { balance_Reading readings[READINGS]; } Spin;
 
 static void give_up(const balance_Problem *problem) {
@@ -28,6 +31,9 @@ static void check_speed(double rpm, double motor_rpm) {
 
 // Runs the drum at each speed, and takes a reading from each sensor.
 static Spin spin(void) {
+  balance_Limits limits = balance_no_limits();
+  limits.floor = sensor_floor;
+
   static Recording recording;
   Spin result;
   for (int speed = 0; speed < SPEEDS; speed++) {
@@ -35,7 +41,7 @@ static Spin spin(void) {
     for (int sensor = 0; sensor < RIG_ENDS; sensor++) {
       balance_F64Slice samples = {recording.samples[sensor], RIG_SAMPLES};
       balance_F64Slice marks = {recording.marks, recording.mark_count};
-      balance_ReadingOrProblem reading = balance_measure(samples, RIG_SAMPLE_RATE, marks);
+      balance_ReadingOrProblem reading = balance_measure_with_limits(samples, RIG_SAMPLE_RATE, marks, &limits);
       if (reading.kind != balance_ReadingOrProblem_ok) give_up(&reading.failed);
       check_speed(reading.ok.rpm, speeds[speed]);
       result.readings[speed * RIG_ENDS + sensor] = reading.ok;

@@ -8,6 +8,9 @@ pub data Limits {
   // The least spread that the live sensor shows in a turn, on any spinning drum. With 0, any will
   // do. A turn's spread is the root mean square of its samples about their own mean.
   floor: F64 = 0.0,
+  // The lowest and highest samples that the converter gives. Either may be infinite.
+  low: F64 = -F64.infinity(),
+  high: F64 = F64.infinity(),
 }
 
 // Returns limits that rule nothing out. Start from these, and set those that you know.

@@ -427,3 +427,11 @@ test "a recording that's refused without limits keeps its reason, whatever they 
   _ = missed.marks.remove(4)
   expect missed.within(limits) fails :uneven_turn(3)
 }
+
+const twelve_bits = Limits { low: -2048.0, high: 2047.0 }
+
+test "a wobble that a 12-bit converter cuts off is refused, if its range is stated" {
+  recording = ten_turns(at => (3000.0 * cosine(at)).round().clamp(-2048.0, 2047.0))
+  expect recording.within(Limits {}).wobble.strength.is_near(2386.0, 0.5)
+  expect recording.within(twelve_bits) fails :clipped
+}

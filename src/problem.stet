@@ -33,6 +33,7 @@ pub type Problem =
   | clipped
   | bad_floor
   | below_floor(Int)
+  | bad_range
 
 // Returns a sentence for the station's operator or its log.
 export fn Problem.message(self) -> Text {
@@ -61,5 +62,6 @@ export fn Problem.message(self) -> Text {
     :clipped => "the recording's peaks are cut off: check the sensor's range"
     :bad_floor => "the sensor's floor is negative or isn't finite"
     :below_floor(at) => "the turn after mark {at} shows less than the floor: check the sensor"
+    :bad_range => "the sensor's range needs two numbers, with its low end below its high end"
   }
 }

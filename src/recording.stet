@@ -75,6 +75,13 @@ pub spec fn is_stuck_from(samples: [F64], start: Int, length: Int) -> Bool {
     and every at in start + 1..start + length { samples[at] == samples[at - 1] }
 }
 
+// No sample in any turn is at or beyond either end of the range.
+pub spec fn stays_between(low: F64, high: F64, samples: [F64], marks: [F64]) -> Bool {
+  every at in 1..marks.size {
+    every sample in between(samples, marks[at - 1], marks[at]) { low < sample < high }
+  }
+}
+
 pub spec fn between(samples: [F64], start: F64, end: F64) -> [F64] {
   first = start.ceil().to_int(0, samples.size) else return []
   past = end.ceil().to_int(first, samples.size) else return []

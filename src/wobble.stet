@@ -101,12 +101,18 @@ export fn measure_with_limits(
   limits: Limits,
 ) -> Reading fails Problem {
   claim if succeeds { stays_above(limits.floor, samples, marks) }
+  claim if succeeds {
+    recording.stays_between(limits.low, limits.high, samples, marks)
+  }
 
   // Limits change no reading, and refuse only what breaks them.
   claim if succeeds { identical(result, measure(samples, sample_rate, marks)) }
   claim if measure(samples, sample_rate, marks) returns _ {
     succeeds
-      == (0.0 <= limits.floor <= F64.max_value() and stays_above(limits.floor, samples, marks))
+      == (0.0 <= limits.floor <= F64.max_value()
+        and limits.low < limits.high
+        and stays_above(limits.floor, samples, marks)
+        and recording.stays_between(limits.low, limits.high, samples, marks))
   }
 
   // This comes first, so that a recording that's refused without limits keeps its reason.

@@ -415,7 +415,7 @@ test "a floor that's negative or not finite is refused" {
 }
 
 test "a recording that's refused without limits keeps its reason, whatever they are" {
-  limits = each(Limits { floor: 10.0 }, Limits { floor: -1.0 })
+  limits = Limits { floor: each(0.0, 10.0, -1.0), low: -0.1, high: each(0.1, -0.1) }
   expect ten_turns(at => if at / 50 == 4 { 0.5 } else { hiss(at) }).within(limits) fails :flat_turn(
     4
   )
@@ -434,4 +434,49 @@ test "a wobble that a 12-bit converter cuts off is refused, if its range is stat
   recording = ten_turns(at => (3000.0 * cosine(at)).round().clamp(-2048.0, 2047.0))
   expect recording.within(Limits {}).wobble.strength.is_near(2386.0, 0.5)
   expect recording.within(twelve_bits) fails :clipped
+}
+
+test "a peak that just reaches the range is refused, and one that's a step short isn't" {
+  expect ten_turns(at => (2047.0 * cosine(at)).round()).within(twelve_bits) fails :clipped
+
+  var recording = ten_turns(at => (2046.0 * cosine(at)).round())
+  expect recording.within(twelve_bits).wobble.strength.is_near(2045.86, 0.005)
+  recording.samples[500] = 2047.0
+  expect recording.within(twelve_bits).wobble.strength.is_near(2045.86, 0.005)
+}
+
+test "one sample at or beyond either end is refused, wherever it is in a turn" {
+  var recording = record(3, each(7.0, 7.3), angle => angle.cos(), lead: each(2.0, 2.3))
+  at = each(0..recording.samples.size)
+  recording.samples[at] = each(-2048.0, -5000.0, 2047.0, 5000.0)
+  limits = Limits { ..twelve_bits, floor: each(0.0, 0.5) }
+  if recording.marks[0] <= F64(at) < recording.marks[3] {
+    expect recording.within(limits) fails :clipped
+  } else {
+    expect recording.within(limits) == recording.measured()
+  }
+}
+
+test "a range may be open at one end" {
+  recording = ten_turns(hiss)
+  expect recording.within(each(Limits { low: -3.0 }, Limits { high: 3.0 })) fails :clipped
+  expect recording.within(each(Limits { low: -3.1 }, Limits { high: 3.1 })) == recording.measured()
+}
+
+test "a range is refused unless its ends are numbers, and in order" {
+  (nan, infinity) = (F64.nan(), F64.infinity())
+  (low, high) = each((5.0, 5.0), (9.0, -9.0), (nan, 9.0), (-9.0, nan), (infinity, infinity))
+  expect ten_turns(hiss).within(Limits { low, high }) fails :bad_range
+}
+
+test "the first turn that breaks a limit gives the reason, and within a turn the floor comes first" {
+  (quiet, loud) = (each(0..3), each(0..3))
+  var recording = ten_turns(at => if at / 50 == quiet { hiss(at) } else { 20.0 * cosine(at) })
+  recording.samples[50 * loud + 9] = 25.0
+  limits = Limits { floor: 10.0, high: 25.0 }
+  if quiet <= loud {
+    expect recording.within(limits) fails :below_floor(at) and at == quiet
+  } else {
+    expect recording.within(limits) fails :clipped
+  }
 }

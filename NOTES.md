@@ -1,8 +1,6 @@
 # Notes
 
 ## Open questions
-- **Can the station say what its sensors' range is?** Without it, some clipping gets through, as
-  README.md lists, and reads up to half too weak. With the range, a sample at its end could be refused.
 - **Should a drum pass if its reading is within the limit, but not by its uncertainty?** It does now, in
   `meets_target` and in station.c, even at 0.1 give or take 50. Adding the uncertainty to the strength
   would pass fewer bad drums, and fail some good ones.
@@ -17,7 +15,8 @@
 6. The strength and angle are those of the once-per-turn wobble. A broken recording is refused: one
    with bad numbers, bad or uneven marks, or samples that show a stuck sensor or clipped peaks.
 7. Bad numbers from the station get a refusal, and never crash it.
-8. No recording is measured if one of its turns is below the floor that I stated.
+8. No recording is measured if one of its turns is below the floor that I stated, or reaches the range
+   that I stated.
 
 ## Other rules that a user would notice
 - A recording needs two whole turns, each at least three samples long. Samples outside the marks aren't
@@ -29,11 +28,13 @@
   exact marks too.
 - A recording is refused, as from a dead or stuck sensor, if its samples stay the same for as long as
   its shortest turn, starting anywhere. So is one from a sensor that's too coarse to show anything.
-- A recording is refused as clipped if its highest or lowest value is commoner than the next eight
-  values together. A good recording with almost no noise can look so, if it spans only a few of the
-  converter's steps or a harmonic flattens its top.
-- A floor that's negative or not finite is refused. A recording that `measure` refuses keeps that reason
-  under any limits, even bad ones.
+- With or without a range, a recording is refused as clipped if its highest or lowest value is commoner
+  than the next eight values together. A good recording with almost no noise can look so, if it spans
+  only a few of the converter's steps or a harmonic flattens its top.
+- A floor that's negative or not finite is refused. So is a range with an end that isn't a number, or
+  whose low end isn't below its high end. An end may be infinite.
+- A recording that `measure` refuses keeps that reason under any limits, even bad ones. Otherwise the
+  first turn that breaks a limit gives the reason, and if it breaks both, that's the floor.
 - The station has to filter out vibration above half its sample rate. An offset does no harm, even if
   it drifts steadily. One that's still settling adds to the error and to the uncertainty.
 - A reading that the station makes up itself is taken at its word, so a spin of zeros meets any target.

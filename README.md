@@ -53,12 +53,17 @@ turn. Then find the greatest with the sensor unplugged and the motor running. Pu
 two, well clear of both. Noise above the floor still gets through, so if they overlap, no floor can
 tell a dead sensor from a good drum.
 
+**State each sensor's range too.** Set `low` and `high` to the lowest and highest samples that its
+converter gives. A recording is refused as clipped if a sample in any turn is at or beyond either. If
+you scale the samples, scale the range by the very same arithmetic, or the ends may never be reached.
+
 With or without limits, samples are refused if they stay the same for a turn, or pile up at their
 highest or lowest value. These still get through:
-- Peaks that were squashed softly, or clipped before a filter or before noise was added, which read
-  too weak. So may clipping that touches very few samples.
-- Clipping in a turn that's a whole number of samples, if the noise is about one of the converter's
-  steps or less. With 20 samples a turn or fewer, the wobble can read half as strong as it is.
+- Peaks that were squashed softly, or clipped before a filter or before noise was added, so that they
+  stay inside the range. They read too weak.
+- With no range, clipping that touches very few samples, or that's in a turn of a whole number of
+  samples while the noise is about one of the converter's steps or less. With 20 samples a turn or
+  fewer, the wobble can then read half as strong as it is.
 - Marks that are all wrong in the same way, such as two on every turn. Those give the wrong `rpm`, so
   compare it with the motor's, as station.c does.
 

@@ -1,6 +1,6 @@
 // Notices when a sensor ran into the end of its range, which makes a wobble read too weak.
 //
-// The station doesn't say what that range is, so this looks for samples that pile up at the
+// The station may not say what that range is, so this looks for samples that pile up at the
 // recording's highest or lowest value.
 
 // Rounding to a converter's steps flattens a peak too. But a sine wave spends at least twice as

@@ -18,10 +18,15 @@ export fn no_limits() -> Limits { Limits {} }
 
 pub fn Limits.check(self) fails Problem {
   if not 0.0 <= @floor <= F64.max_value() { fail :bad_floor }
+  if not @low < @high { fail :bad_range }
 }
 
 pub fn Limits.is_below_floor(self, turn: [F64]) -> Bool {
   @floor > 0.0 and not spread(turn) >= @floor
+}
+
+pub fn Limits.reaches_range(self, turn: [F64]) -> Bool {
+  turn.any(sample => not @low < sample < @high)
 }
 
 pub fn spread(samples: [F64]) -> F64 {

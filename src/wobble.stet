@@ -122,6 +122,7 @@ export fn measure_with_limits(
   for at in 1..marks.size {
     turn = samples_between(samples, marks, at - 1, at)
     if limits.is_below_floor(turn) { fail :below_floor(at - 1) }
+    if limits.reaches_range(turn) { fail :clipped }
   }
 
   reading

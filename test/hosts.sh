@@ -38,6 +38,9 @@ done
 
 expect_stop unplugged "Refused: the turn after mark 0 shows less than the floor: check the sensor"
 expect_stop loose_plug "Refused: the turn after mark 12 shows less than the floor: check the sensor"
+for fault in lowest_sample highest_sample; do
+  expect_stop $fault "Refused: the recording's peaks are cut off: check the sensor's range"
+done
 
 compile tests
 dist/tests

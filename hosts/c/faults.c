@@ -35,6 +35,8 @@ void faulty_spin(double rpm, Recording *recording) {
   }
 
   if (fault_is("loose_plug")) unplug(recording->samples[RIG_BACK], (int)recording->marks[12]);
+  if (fault_is("lowest_sample")) recording->samples[RIG_FRONT][RIG_SAMPLES / 2] = RIG_LOWEST_SAMPLE;
+  if (fault_is("highest_sample")) recording->samples[RIG_BACK][RIG_SAMPLES / 2] = RIG_HIGHEST_SAMPLE;
 
   if (fault_is("two_marks_a_turn")) {
     double first = recording->marks[0], half_turn = (recording->marks[1] - first) / 2;

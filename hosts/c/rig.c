@@ -46,7 +46,8 @@ void rig_spin(double rpm, Recording *recording) {
       double angle = TAU * (at - first_mark) / period;
       double once_per_turn = creal(wobble[end] * I * cexp(I * angle)) * rpm / 15000;
       double hum = 0.5 * sin(TAU * 100 * at / RIG_SAMPLE_RATE);
-      recording->samples[end][at] = 2.5 + once_per_turn + 0.8 * cos(2 * angle) + hum + 0.5 * noise();
+      double signal = 2.5 + once_per_turn + 0.8 * cos(2 * angle) + hum + 0.5 * noise();
+      recording->samples[end][at] = fmin(fmax(signal, RIG_LOWEST_SAMPLE), RIG_HIGHEST_SAMPLE);
     }
   }
 }

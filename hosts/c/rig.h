@@ -5,6 +5,7 @@
 
 enum { RIG_FRONT, RIG_BACK, RIG_ENDS };
 enum { RIG_SAMPLE_RATE = 4000, RIG_SAMPLES = 3 * RIG_SAMPLE_RATE, RIG_MAX_MARKS = 200 };
+enum { RIG_LOWEST_SAMPLE = -50, RIG_HIGHEST_SAMPLE = 50 };
 
 typedef struct {
   double samples[RIG_ENDS][RIG_SAMPLES];  // One sensor is at each end. They read in mm/s.

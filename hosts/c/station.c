@@ -33,6 +33,8 @@ static void check_speed(double rpm, double motor_rpm) {
 static Spin spin(void) {
   balance_Limits limits = balance_no_limits();
   limits.floor = sensor_floor;
+  limits.low = RIG_LOWEST_SAMPLE;
+  limits.high = RIG_HIGHEST_SAMPLE;
 
   static Recording recording;
   Spin result;

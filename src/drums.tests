@@ -58,6 +58,24 @@ pub fn simple_drum(flaws: [Weight]) -> Drum {
   Drum { responses, flaws }
 }
 
+// A spin of two sensors at 1000 rpm, which both peak at the mark.
+pub fn two_readings(at_front: F64, at_back: F64, front_uncertainty: F64 = 0.0) -> List<Reading> {
+  [
+    Reading { rpm: 1000.0, wobble: wobble(at_front, 0.0), uncertainty: front_uncertainty },
+    Reading { rpm: 1000.0, wobble: wobble(at_back, 0.0), uncertainty: 0.0 },
+  ]
+}
+
+// Each of those sensors feels only its own end, and reads 1 for 10 grams.
+pub fn two_reading_calibration() -> Calibration {
+  Calibration.learn(
+    two_readings(0.0, 0.0),
+    Trial { weights: [front(10.0, 0.0)], readings: two_readings(1.0, 0.0) },
+    Trial { weights: [back(10.0, 0.0)], readings: two_readings(0.0, 1.0) },
+    Tolerances {},
+  )
+}
+
 // Returns what the sensor shows when the drum has turned this far past its mark.
 fn Response.signal(self, weights: [Weight], turned: F64) -> F64 {
   var signal = 0.0

@@ -1,4 +1,7 @@
-import ./drums { Drum, Response, are_alike, back, front, seeded_drum, simple_drum, wobble }
+import ./drums {
+  Drum, Response, are_alike, back, front, seeded_drum, simple_drum, two_reading_calibration,
+  two_readings, wobble,
+}
 import ./job { Bin, Slot }
 import ./problem { SpinItem }
 
@@ -95,6 +98,51 @@ test "a plan that meets the target beats a quieter one that misses it by a round
   job = Job { slots: rings(2), stock: plenty([5.0]), max_weights: 1, target: 10.0 }
   suggestion = suggest(drum.calibration(), plain, job)
   expect suggestion.weights() == [front(5.0, 180.0)] and suggestion.meets_target
+}
+
+const three_slots: [Slot; 3] = [
+  Slot { end: :front, angle: 120.0, is_allowed: true },
+  Slot { end: :front, angle: 180.0, is_allowed: true },
+  Slot { end: :front, angle: 240.0, is_allowed: true },
+]
+
+const three_weights: [Bin; 2] = [Bin { grams: 10.0, count: 1 }, Bin { grams: 2.0, count: 2 }]
+
+fn small_job(target: F64) -> Job {
+  Job { slots: three_slots, stock: three_weights, max_weights: 3, target }
+}
+
+fn Suggestion.predicts(self, at_front: F64, at_back: F64) -> Bool {
+  @predicted[0].strength.is_near(at_front, 1e-9) and @predicted[1].strength.is_near(at_back, 1e-9)
+}
+
+test "a reading of 0.1, give or take 50, doesn't meet a target of 0.3" {
+  plain = two_readings(0.1, 0.1, front_uncertainty: 50.0)
+  suggestion = suggest(two_reading_calibration(), plain, Job { ..small_job(0.3), stock: [] })
+  expect suggestion.weights() == [] and suggestion.predicts(0.1, 0.1)
+  expect suggestion.overall_before.is_near(0.1, 1e-9)
+    and suggestion.overall_after.is_near(0.1, 1e-9)
+  expect not suggestion.meets_target
+}
+
+test "a strength and an uncertainty that add up to the target meet it" {
+  plain = two_readings(0.25, 0.1, front_uncertainty: 0.25)
+  suggestion = suggest(two_reading_calibration(), plain, small_job(0.5))
+  expect suggestion.weights() == [] and suggestion.meets_target
+}
+
+test "more weights are fitted where it takes more to leave room for the uncertainty" {
+  (calibration, job) = (two_reading_calibration(), small_job(0.3))
+  plain = two_readings(1.25, 0.0, front_uncertainty: 0.1)
+  three = suggest(calibration, plain, job)
+  expect three.weights() == [front(2.0, 120.0), front(10.0, 180.0), front(2.0, 240.0)]
+  expect three.predicts(0.05, 0.0) and three.meets_target
+
+  one = suggest(calibration, plain, Job { ..job, max_weights: 1 })
+  expect one.weights() == [front(10.0, 180.0)] and one.predicts(0.25, 0.0) and not one.meets_target
+
+  certain = suggest(calibration, two_readings(1.25, 0.0), job)
+  expect certain.weights() == [front(10.0, 180.0)] and certain.meets_target
 }
 
 test "one speed isn't made worse for the sake of the others, unless it stays within the target" {

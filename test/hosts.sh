@@ -42,5 +42,8 @@ for fault in lowest_sample highest_sample; do
   expect_stop $fault "Refused: the recording's peaks are cut off: check the sensor's range"
 done
 
+export READING=0
+expect_stop rattle "The drum fails."
+
 compile tests
 dist/tests

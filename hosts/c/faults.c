@@ -1,5 +1,6 @@
 // Spoils the station's last spin, to test that it doesn't pass a drum that's out of balance.
 // station.c is compiled with `-Drig_spin=faulty_spin`, and $FAULT names the fault.
+#include <math.h>
 #include <stdlib.h>
 #include <string.h>
 #include "rig.h"
@@ -14,6 +15,16 @@ static void unplug(double *samples, int from) {
   for (int at = from; at < RIG_SAMPLES; at++) samples[at] = 2.5 + 0.1 * rand() / RAND_MAX;
 }
 
+// Adds a wobble of 0.3 that swings up and down from turn to turn, by enough to give this uncertainty.
+static void rattle(Recording *recording, int sensor, double uncertainty) {
+  double first = recording->marks[0], period = recording->marks[1] - first;
+  double swing = uncertainty * sqrt((recording->mark_count - 2) / log(100));
+  for (int at = 0; at < RIG_SAMPLES; at++) {
+    double turns = (at - first) / period;
+    recording->samples[sensor][at] += (0.3 + ((int)turns % 2 ? swing : -swing)) * cos(2 * M_PI * turns);
+  }
+}
+
 void faulty_spin(double rpm, Recording *recording) {
   static int made = 0;
   if (made++ < GOOD_RECORDINGS) {
@@ -21,8 +32,17 @@ void faulty_spin(double rpm, Recording *recording) {
     return;
   }
 
-  // The drum has lost a weight, which takes it to about twice the pass limit.
   rig_load_drum(2);
+
+  // The reading that $READING numbers is within the pass limit, but in doubt. The rest are quiet.
+  if (fault_is("rattle") || fault_is("slight_rattle")) {
+    rig_spin(rpm, recording);
+    int sensor = atoi(getenv("READING")) - RIG_ENDS * (made - 1 - GOOD_RECORDINGS);
+    if (0 <= sensor && sensor < RIG_ENDS) rattle(recording, sensor, fault_is("rattle") ? 0.13 : 0.07);
+    return;
+  }
+
+  // The drum has lost a weight, which takes it to about twice the pass limit.
   rig_add_mass(RIG_FRONT, 30, 5);
   if (fault_is("slow_motor")) rpm *= 0.4;
   if (fault_is("slightly_slow_motor")) rpm *= 0.975;

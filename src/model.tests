@@ -5,7 +5,7 @@ import ./drums { Drum, are_alike, random_drum }
 import ./job { Bin, Job, Slot }
 import ./suggestion { suggest }
 import ./weight { End, Weight }
-import ./wobble { Reading }
+import ./wobble { Reading, Wobble }
 
 // What's in each slot: the index of a bin, or nothing.
 type Filling = List<Int?>
@@ -54,8 +54,24 @@ fn loudness(spin: [Reading]) -> F64 {
 
 type Outcome { meets_target: Bool, count: Int, loudness: F64 }
 
-fn best_outcome(drum: Drum, job: Job) -> Outcome {
-  before = drum.spin()
+// Returns the drum's plain spin, with some of its readings in doubt by up to `most`.
+fn doubtful_spin(drum: Drum, most: F64, edit rng: random.Rng) -> List<Reading> {
+  var plain = drum.spin()
+  for edit reading in plain {
+    if rng.chance(0.7) { reading.uncertainty = most * rng.float() }
+  }
+
+  plain
+}
+
+// Returns the most that any reading could be, given the doubt in the plain spin.
+fn worst_case(after: [Wobble], plain: [Reading]) -> F64 {
+  var worst = 0.0
+  for at, reading in plain { worst = max(worst, after[at].strength + reading.uncertainty) }
+  worst
+}
+
+fn best_outcome(drum: Drum, before: [Reading], job: Job) -> Outcome {
   var outcomes = List<Outcome>()
   for filling in all_fillings(job) {
     weights = weights_in(job, filling)
@@ -66,7 +82,7 @@ fn best_outcome(drum: Drum, job: Job) -> Outcome {
     }
 
     if is_worse { continue }
-    meets_target = after.all(reading => reading.wobble.strength <= job.target)
+    meets_target = worst_case(after.map(reading => reading.wobble), before) <= job.target
     outcomes.push(Outcome { meets_target, count: weights.size, loudness: loudness(after) })
   }
 
@@ -96,7 +112,8 @@ test "on a small drum, the suggestion is the best that the rules permit" {
   stock = List.filled_by(3, _ => Bin { grams: 1.0 + 30.0 * rng.float(), count: u32(rng.below(3)) })
   target = if rng.chance(0.3) { 0.0 } else { 6.0 * rng.float() }
   job = Job { slots, stock, max_weights: u32(rng.between(1, 6)), target }
-  suggestion = suggest(drum.calibration(), drum.spin(), job)
+  plain = doubtful_spin(drum, each(0.0, 2.0), edit rng)
+  suggestion = suggest(drum.calibration(), plain, job)
 
   var filling: Filling = List.filled(slots.size, none)
   for placement in suggestion.placements {
@@ -109,7 +126,7 @@ test "on a small drum, the suggestion is the best that the rules permit" {
   expect suggestion.placements.map(placement => placement.weight) == weights
   expect are_alike(suggestion.predicted, drum.spin(weights))
 
-  best = best_outcome(drum, job)
+  best = best_outcome(drum, plain, job)
   expect suggestion.overall_before.is_near(loudness(drum.spin()), 1e-9)
   expect suggestion.overall_after.is_near(best.loudness, 1e-9)
   expect suggestion.meets_target == best.meets_target and weights.size == best.count
@@ -118,7 +135,7 @@ test "on a small drum, the suggestion is the best that the rules permit" {
 test "a target on the line is met if any plan's prediction meets it" {
   var rng = random.new(each(0..100))
   drum = random_drum(edit rng)
-  (calibration, plain) = (drum.calibration(), drum.spin())
+  calibration = drum.calibration()
   slots = List.filled_by(4, at => {
     Slot { end: End.all[at % 2], angle: 360.0 * rng.float(), is_allowed: true }
   })
@@ -126,13 +143,15 @@ test "a target on the line is met if any plan's prediction meets it" {
   stock = List.filled_by(2, _ => Bin { grams: 1.0 + 15.0 * rng.float(), count: 4 })
   job = Job { slots, stock, max_weights: u32(rng.between(1, 5)), target: 0.0 }
 
-  // Each helpful plan's loudest reading is a target that can just be met.
+  // The largest doubt dwarfs the strengths, so that adding the two rounds off many digits.
+  plain = doubtful_spin(drum, each(0.0, 2.0, 1e9), edit rng)
+
+  // Each helpful plan's worst case is a target that can just be met.
   var peaks = List<F64>()
   for filling in all_fillings(job) {
     weights = weights_in(job, filling)
     if loudness(drum.spin(weights)) > loudness(plain) { continue }
-    strengths = calibration.predict(plain, weights).map(wobble => wobble.strength)
-    peaks.push(strengths.max() else panic("there are six readings"))
+    peaks.push(worst_case(calibration.predict(plain, weights), plain))
   }
 
   for peak in peaks {

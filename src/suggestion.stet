@@ -41,7 +41,9 @@ spec fn describes(
     and identical(suggestion.overall_before, overall(wobbles_of(plain)))
     and identical(suggestion.overall_after, overall(suggestion.predicted))
     and suggestion.meets_target
-      == every wobble in suggestion.predicted { wobble.strength <= target }
+      == every at, wobble in suggestion.predicted {
+        wobble.strength + plain[at].uncertainty <= target
+      }
 }
 
 // Either it adds nothing and nothing changes, or the drum is quieter overall and no reading rises

@@ -42,8 +42,12 @@ for fault in lowest_sample highest_sample; do
   expect_stop $fault "Refused: the recording's peaks are cut off: check the sensor's range"
 done
 
-export READING=0
-expect_stop rattle "The drum fails."
+# Each reading in turn is 0.3, give or take 0.13 and then 0.07, against a pass limit of 0.4.
+for reading in 0 1 2 3 4 5; do
+  export READING=$reading
+  expect_stop rattle "The drum fails."
+  FAULT=slight_rattle dist/faults >dist/faults.out
+done
 
 compile tests
 dist/tests

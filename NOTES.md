@@ -1,9 +1,7 @@
 # Notes
 
 ## Open questions
-- **Should a drum pass if its reading is within the limit, but not by its uncertainty?** It does now, in
-  `meets_target` and in station.c, even at 0.1 give or take 50. Adding the uncertainty to the strength
-  would pass fewer bad drums, and fail some good ones.
+None.
 
 ## Rules that must always hold
 1. I'm only told to fit weights that are in stock, and no more of them than there are.
@@ -17,6 +15,8 @@
 7. Bad numbers from the station get a refusal, and never crash it.
 8. No recording is measured if one of its turns is below the floor that I stated, or reaches the range
    that I stated.
+9. I'm never told that a drum meets the target if any reading's predicted strength plus its uncertainty
+   is over it.
 
 ## Other rules that a user would notice
 - A recording needs two whole turns, each at least three samples long. Samples outside the marks aren't
@@ -57,6 +57,7 @@
 - A slot that's listed twice, at the same end and within a thousandth of a degree, is refused.
 - A plan that meets the target beats one that doesn't, and then fewer weights win. If none meets it, the
   quietest wins, and a tie goes to fewer weights. Finding no useful weight isn't a failure.
+- Predicted strengths, the overall figures and "never worse" take no account of uncertainty.
 - Angles may be any finite number. Those that the library works out are from 0 up to 360.
 - Masses are from a microgram to a tonne, so `predict` refuses an ideal correction that weighs nothing.
 - Samples and sample rates go up to 1e20, and strengths to 1e30.

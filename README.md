@@ -13,10 +13,10 @@ The demo balances a simulated drum, and then spins it again to check:
 ```text
 Clip 10 g into slot 12 (front, 180 degrees)
 ...
- rpm  sensor  before  predicted  measured
- 600  front     4.46       0.09      0.09
+ rpm  sensor  before  predicted  measured  uncertainty
+ 600  front     4.46       0.09      0.09         0.01
 ...
-1400  back      4.50       0.28      0.29
+1400  back      4.50       0.28      0.29         0.02
 
 The drum passes.
 ```
@@ -71,9 +71,15 @@ highest or lowest value. These still get through:
 to have been rounded, which can add half a sample's worth of angle to the uncertainty, and so call for
 heavier trial weights. With fewer than about 12 samples a turn, up to 4% of a harmonic reads as wobble.
 
-**Set the target a little below your pass limit.** The search stops adding weights once every reading
-is within it. A target of 0 asks for the quietest drum, but lets no reading rise at all, so a sensor
-that's nearly silent can hold the rest back. `meets_target` takes no account of uncertainty.
+**Set the target a little below your pass limit.** A suggestion meets its target if every predicted
+strength, plus that reading's uncertainty in the drum's plain spin, is within it. The search stops
+adding weights there. Errors in the calibration aren't counted, so spin the drum again, and pass it only
+if each strength plus its uncertainty is within your limit, as station.c does.
+
+If a reading's uncertainty is over the target, no plan can meet it, and you get the quietest. Rounded
+marks can do that: at 50 samples a turn, they add up to 6% of the plain spin's strength. A target of 0
+asks for the quietest drum, but lets no reading rise at all, so a sensor that's nearly silent can hold
+the rest back.
 
 Choosing 4 weights of 6 sizes for 48 slots and 6 readings takes about 0.2 s, and 12 weights of 12 sizes
 for 144 slots and 24 readings about 5 s. Unless the target is met, the time grows with `max_weights`
@@ -89,6 +95,8 @@ samples takes under 0.2 s.
 - A suggestion either has no weights and predicts the spin as it was measured, or has a lower overall
   figure, with no reading rising to above the target. The search checks this of each plan before it
   adopts it. That the overall figure is the root mean square is only tested.
+- A suggestion says that it meets the target just if every predicted strength, plus that reading's
+  uncertainty in the plain spin, is within it. That the search finds such a plan is only tested.
 - Nothing is learned if two of the three spins have the same strengths and angles. Apart from bad
   input, `learn` refuses exactly the spins and trial weights that fail the similarity tests. Where
   those tests draw the line is only tested.
@@ -101,14 +109,18 @@ samples takes under 0.2 s.
   as long as a turn. That the turn they're compared with is the median is only tested.
 - A recording that meets those terms, whichever turn the others are compared with, is refused just if
   it looks clipped. What looks clipped is only tested.
+- No recording is measured if a sample in one of its turns reaches the stated range, or if a turn's
+  spread is below the stated floor. Working out a spread is only tested.
+- Limits change no reading. A recording that's measured without them is refused just if it breaks them,
+  or they're bad input. Which reason is given, and which turn it names, are only tested.
 - No call panics, whatever numbers it's given.
 
 ## What's only tested
 - The strength, angle, speed and uncertainty that are measured, on made-up signals with offsets,
   drift, harmonics, noise, a changing speed and rounded marks.
-- Noticing clipping. A plain wobble that spans 4,000 of a converter's steps, at 41.3 or 171.4 samples
-  a turn, is refused before it loses 1% of its strength. A sine wave's peaks that are only flattened by
-  those steps get through.
+- Noticing clipping with no range. A plain wobble that spans 4,000 of a converter's steps, at 41.3 or
+  171.4 samples a turn, is refused before it loses 1% of its strength. A sine wave's peaks that are only
+  flattened by those steps get through.
 - The line between trials that are too similar and those that aren't, from just either side, for noise,
   repeatability, speed and trial weights.
 - Learning, predicting and the ideal correction, against simulated drums, and that their answers are
@@ -116,7 +128,8 @@ samples takes under 0.2 s.
 - How good the suggestions are. On small drums they equal a model that tries every plan. On large ones
   the search may miss the best plan, and so may miss a target that could be met.
 - The C interface, from raw samples to a second spin, under the address sanitizer. The sample station
-  refuses a last spin that's at the wrong speed.
+  refuses a last spin that's at the wrong speed, below its floor or at the end of its range, and fails a
+  drum whose strength is within the pass limit only without its uncertainty.
 
 [hosts/c/quality.c](hosts/c/quality.c) compares the search with every plan of up to 4 weights of 6 sizes
 in 48 slots, at a target of 0. The tests run 20 drums of each kind, and this is one run of 200. A gap is

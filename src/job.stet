@@ -14,8 +14,9 @@ pub data Job {
   stock: [Bin],
   // The most weights to fit, at both ends together.
   max_weights: u32,
-  // A strength that's quiet enough. No more weights are added once every reading is within it, and
-  // a reading may rise only if it stays within it. With 0, no reading ever rises.
+  // A strength that's quiet enough. No more weights are added once every reading's strength plus
+  // its uncertainty is within it. A strength may rise only if it stays within it, so with 0, none
+  // ever does.
   target: F64,
 }
 

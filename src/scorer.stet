@@ -19,10 +19,21 @@ pub data Score { power: F64, excess: F64, meets_target: Bool }
 // Returns how promising a plan is to build on. Lower is better.
 pub fn Score.rank(self) -> F64 { @power + excess_penalty * @excess }
 
+// A reading may end up with no more power than its `ceiling`, and meets the target with no more
+// than its `goal`.
+type Bounds { ceiling: F64, goal: F64 }
+
+fn Bounds.new(reading: Reading, target: F64) -> Bounds {
+  // The allowance for rounding is a share of the whole target, however little room is left.
+  room = target * (1.0 + rounding) - reading.uncertainty
+  Bounds {
+    ceiling: max(reading.wobble.strength, target).powi(2) * (1.0 + rounding),
+    goal: if room < 0.0 { -F64.infinity() } else { room * room },
+  }
+}
+
 pub type Scorer {
-  // The most power that each reading may end up with.
-  ceilings: List<F64>,
-  target: F64,
+  bounds: List<Bounds>,
   min_gain: F64,
   // The score of the best plan so far.
   pub record: Score,
@@ -31,8 +42,7 @@ pub type Scorer {
 pub fn Scorer.new(plain: [Reading], target: F64) -> Scorer {
   power = math.sum_of(plain, reading => reading.wobble.strength.powi(2))
   Scorer {
-    ceilings: plain.map(reading => max(reading.wobble.strength, target).powi(2) * (1.0 + rounding)),
-    target: target * target * (1.0 + rounding),
+    bounds: plain.map(reading => Bounds(reading, target)),
     min_gain: power * rounding,
     record: Score { power, excess: 0.0, meets_target: false },
   }
@@ -40,14 +50,14 @@ pub fn Scorer.new(plain: [Reading], target: F64) -> Scorer {
 
 // Scores what remains when a weight's `effect` is added to the vibration that a plan has `left`.
 pub fn Scorer.score(self, left: [Phasor], effect: [Phasor]) -> Score {
-  require left.size == @ceilings.size, effect.size == @ceilings.size
+  require left.size == @bounds.size, effect.size == @bounds.size
 
   var score = Score { power: 0.0, excess: 0.0, meets_target: true }
-  for at, ceiling in @ceilings {
+  for at, bounds in @bounds {
     power = left[at].plus(effect[at]).length_squared()
     score.power += power
-    if power > ceiling { score.excess += power - ceiling }
-    if power > @target { score.meets_target = false }
+    if power > bounds.ceiling { score.excess += power - bounds.ceiling }
+    if power > bounds.goal { score.meets_target = false }
   }
 
   score

@@ -21,7 +21,8 @@ pub data Suggestion {
   // The root mean square of the readings' strengths, without the weights and with them.
   overall_before: F64,
   overall_after: F64,
-  // Whether every predicted strength is within the job's target.
+  // Whether every predicted strength, plus that reading's uncertainty in the plain spin, is within
+  // the job's target. Errors in the calibration aren't counted.
   meets_target: Bool,
 }
 
@@ -40,10 +41,9 @@ spec fn describes(
     )
     and identical(suggestion.overall_before, overall(wobbles_of(plain)))
     and identical(suggestion.overall_after, overall(suggestion.predicted))
-    and suggestion.meets_target
-      == every at, wobble in suggestion.predicted {
-        wobble.strength + plain[at].uncertainty <= target
-      }
+    and suggestion.meets_target == every at, wobble in suggestion.predicted {
+      wobble.strength + plain[at].uncertainty <= target
+    }
 }
 
 // Either it adds nothing and nothing changes, or the drum is quieter overall and no reading rises
@@ -172,7 +172,9 @@ fn Search.assess(self, plan: [Placement]) -> Suggestion {
     predicted,
     overall_before: overall(wobbles_of(@plain)),
     overall_after: overall(predicted),
-    meets_target: predicted.all(wobble => wobble.strength <= @job.target),
+    meets_target: every at in 0..predicted.size {
+      predicted[at].strength + @plain[at].uncertainty <= @job.target
+    },
   }
 }
 

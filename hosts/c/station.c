@@ -111,12 +111,13 @@ int main(void) {
 
   Spin after = spin();
   bool passes = true;
-  puts("\n rpm  sensor  before  predicted  measured");
+  puts("\n rpm  sensor  before  predicted  measured  uncertainty");
   for (int at = 0; at < READINGS; at++) {
-    printf("%4.0f  %-6s  %6.2f  %9.2f  %8.2f\n", before.readings[at].rpm, end_names[at % RIG_ENDS],
+    balance_Reading last = after.readings[at];
+    printf("%4.0f  %-6s  %6.2f  %9.2f  %8.2f  %11.2f\n", before.readings[at].rpm, end_names[at % RIG_ENDS],
            before.readings[at].wobble.strength, suggestion.predicted.data[at].strength,
-           after.readings[at].wobble.strength);
-    if (after.readings[at].wobble.strength > pass_limit) passes = false;
+           last.wobble.strength, last.uncertainty);
+    if (last.wobble.strength + last.uncertainty > pass_limit) passes = false;
   }
   puts(passes ? "\nThe drum passes." : "\nThe drum fails.");
 

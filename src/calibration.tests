@@ -1,5 +1,8 @@
 import random
-import ./drums { Drum, are_alike, back, front, random_drum, seeded_drum, simple_drum }
+import ./drums {
+  Drum, are_alike, back, front, random_drum, seeded_drum, simple_drum, two_reading_calibration,
+  two_readings,
+}
 import ./phasor { difference, norm }
 
 type Spins { plain: List<Reading>, first: List<Reading>, second: List<Reading> }
@@ -70,6 +73,16 @@ test "a balanced drum's ideal correction weighs nothing" {
   drum = Drum { ..seeded_drum(1), flaws: [] }
   ideal = drum.calibration().ideal_correction(drum.spin())
   expect ideal.front.grams == 0.0 and ideal.back.grams == 0.0
+}
+
+test "the ideal correction can be predicted when one end needs nothing" {
+  (calibration, plain) = (two_reading_calibration(), two_readings(1.0, 0.0))
+  ideal = calibration.ideal_correction(plain)
+  expect ideal.front.grams.is_near(10.0, 1e-9) and ideal.front.angle.is_near(180.0, 1e-9)
+  expect ideal.back.grams == 0.0
+  expect calibration.predict(plain, [ideal.front, ideal.back]).all(each => each.strength < 1e-12)
+  _ = calibration.predict(plain, [front(1e-9, 0.0)])
+  expect calibration.predict(plain, [front(-1.0, 0.0)]) fails :bad_weight(0)
 }
 
 test "trial weights that can't separate the ends are refused" {

@@ -155,7 +155,10 @@ fn total_grams(weights: [Weight]) -> F64 { math.sum_of(weights, weight => weight
 // Predicts each of a drum's readings once `weights` have been added to it.
 export fn Calibration.predict(self, plain: [Reading], weights: [Weight]) -> List<Wobble>
     fails Problem {
-  claim succeeds == (@accepts(plain) and are_in_range(weights))
+  claim succeeds
+    == (@accepts(plain)
+      and every weight in weights { 0.0 <= weight.grams <= 1e6 and weight.angle.is_finite() })
+
   claim if succeeds { identical(result, @wobbles_with(plain, weights)) }
 
   @check_plain_spin(plain)

@@ -85,6 +85,16 @@ test "the ideal correction can be predicted when one end needs nothing" {
   expect calibration.predict(plain, [front(-1.0, 0.0)]) fails :bad_weight(0)
 }
 
+test "an ideal correction is predicted to cancel the flaws, however slight either is" {
+  (at_front, at_back) = (each(0.0, 1e-300, 1e-9, 25.0), each(0.0, 1e-300, 1e-9, 25.0))
+  var drum = seeded_drum(each(0..10))
+  calibration = drum.calibration()
+  drum.flaws = [front(at_front, 10.0), back(at_back, 250.0)]
+  ideal = calibration.ideal_correction(drum.spin())
+  predicted = calibration.predict(drum.spin(), [ideal.front, ideal.back])
+  expect predicted.all(each => each.strength <= 1e-12 * (at_front + at_back))
+}
+
 test "trial weights that can't separate the ends are refused" {
   drum = seeded_drum(1)
   one = [front(50.0, 0.0)]
@@ -172,11 +182,21 @@ test "by default a later spin may be 2% faster or slower, and no more" {
   expect calibration.predict(plain, []) fails :wrong_speed(SpinItem { spin: :plain, index: at })
 }
 
-test "masses go from a microgram to a tonne" {
+test "a prediction's masses go from nothing to a tonne" {
   drum = seeded_drum(1)
-  (limit, beyond) = each((1e-6, 0.9999e-6), (1e6, 1.0001e6))
+  (limit, beyond) = each((0.0, -1e-300), (1e6, 1.0001e6))
   _ = drum.calibration().predict(drum.spin(), [front(limit, 0.0)])
   expect drum.calibration().predict(drum.spin(), [front(beyond, 0.0)]) fails :bad_weight(0)
+}
+
+test "trial weights go from a microgram to a tonne" {
+  drum = simple_drum([])
+  (limit, beyond) = each((1e-6, 0.9999e-6), (1e6, 1.0001e6))
+  _ = drum.learn([front(limit, 0.0)], [back(limit, 0.0)])
+  expect drum.learn([front(beyond, 0.0)], [back(limit, 0.0)]) fails :bad_trial_weight(SpinItem {
+    spin: :first_trial,
+    index: 0,
+  })
 }
 
 test "strengths and uncertainties go up to 1e30" {
@@ -229,11 +249,15 @@ test "a bad reading is refused" {
   expect spins.learn() fails :bad_reading(SpinItem { spin: :first_trial, index: 4 })
 }
 
-test "a bad weight is refused" {
+test "a bad weight is refused, and so is a trial weight of 0" {
   drum = seeded_drum(1)
   bad = each(back(0.0, 0.0), back(-5.0, 0.0), back(F64.nan(), 0.0), back(5.0, F64.infinity()))
   weights = [back(50.0, 0.0), bad]
-  expect drum.calibration().predict(drum.spin(), weights) fails :bad_weight(1)
+  if bad.grams == 0.0 {
+    _ = drum.calibration().predict(drum.spin(), weights)
+  } else {
+    expect drum.calibration().predict(drum.spin(), weights) fails :bad_weight(1)
+  }
 
   spins = good_spins()
   first = Trial { weights: first_weights, readings: spins.first }

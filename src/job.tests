@@ -53,6 +53,12 @@ test "slots that are more than a thousandth of a degree apart are different" {
   Job { ..job(), slots: [Slot { ..slots[0], angle }, Slot { ..slots[0], angle: other }] }.check()
 }
 
+test "stocked weights go from a microgram to a tonne" {
+  (limit, beyond) = each((1e-6, 0.9999e-6), (1e6, 1.0001e6))
+  Job { ..job(), stock: [Bin { grams: limit, count: 1 }] }.check()
+  expect Job { ..job(), stock: [Bin { grams: beyond, count: 1 }] }.check() fails :bad_bin(0)
+}
+
 test "bad numbers are refused" {
   expect Job { ..job(), target: each(-1.0, F64.nan()) }.check() fails :bad_target
 

@@ -59,5 +59,5 @@ None.
   quietest wins, and a tie goes to fewer weights. Finding no useful weight isn't a failure.
 - Predicted strengths, the overall figures and "never worse" take no account of uncertainty.
 - Angles may be any finite number. Those that the library works out are from 0 up to 360.
-- Masses are from a microgram to a tonne, so `predict` refuses an ideal correction that weighs nothing.
+- Trial and stocked weights are from a microgram to a tonne. `predict` takes any mass from 0 to a tonne.
 - Samples and sample rates go up to 1e20, and strengths to 1e30.

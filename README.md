@@ -101,8 +101,8 @@ samples takes under 0.2 s.
   input, `learn` refuses exactly the spins and trial weights that fail the similarity tests. Where
   those tests draw the line is only tested.
 - `suggest`, `predict` and `ideal_correction` refuse exactly what fails the checks on their input, and
-  hold a spin to the speeds and the tolerance that were learned. The limits in those checks are only
-  tested.
+  hold a spin to the speeds and the tolerance that were learned. `predict` takes any mass from 0 up to a
+  tonne. The other limits in those checks are only tested.
 - A recording is only measured if its numbers are in range, and it has two or more turns of at least
   three samples. There's a turn from which none differs by more than 10% and one sample, so none is
   twice as long as another, as it would be after a missed mark. The samples never stay the same for

@@ -152,7 +152,8 @@ fn are_independent(first: [Weight], second: [Weight]) -> Bool {
 
 fn total_grams(weights: [Weight]) -> F64 { math.sum_of(weights, weight => weight.grams) }
 
-// Predicts each of a drum's readings once `weights` have been added to it.
+// Predicts each of a drum's readings once `weights` have been added to it. Each may be from 0 up
+// to a tonne.
 export fn Calibration.predict(self, plain: [Reading], weights: [Weight]) -> List<Wobble>
     fails Problem {
   claim succeeds
@@ -162,7 +163,7 @@ export fn Calibration.predict(self, plain: [Reading], weights: [Weight]) -> List
   claim if succeeds { identical(result, @wobbles_with(plain, weights)) }
 
   @check_plain_spin(plain)
-  if weights.find_where(weight => not weight.is_in_range()) is some(at) { fail :bad_weight(at) }
+  if weights.find_where(weight => not weight.is_predictable()) is some(at) { fail :bad_weight(at) }
   @wobbles_with(plain, weights)
 }
 

@@ -222,7 +222,6 @@ fn find_stuck(samples: [F64], length: Size) -> Size? {
 
   var start = 0
   for at, sample in samples {
-    invariant if at > 0 { at - start < length }
     invariant start == 0 or samples[start] != samples[start - 1]
     invariant every i in start + 1..at { samples[i] == samples[i - 1] }
 

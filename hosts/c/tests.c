@@ -177,6 +177,19 @@ static void test_long_recording(void) {
   printf("%d samples: %.3f s\n", SAMPLES, seconds() - start);
   EXPECT(reading.kind == balance_ReadingOrProblem_ok && reading.ok.rpm == 1200);
   EXPECT(fabs(reading.ok.wobble.strength - 2) < 1e-9 && fabs(reading.ok.wobble.angle - 90) < 1e-9);
+
+  // Each turn's spread is 1.414, until the last one's is halved.
+  balance_Limits limits = {.floor = 1.4, .low = 0, .high = 4095};
+  balance_F64Slice all_samples = {samples, SAMPLES}, all_marks = {marks, MARKS};
+  start = seconds();
+  balance_ReadingOrProblem limited = balance_measure_with_limits(all_samples, RATE, all_marks, &limits);
+  printf("%d samples, with limits: %.3f s\n", SAMPLES, seconds() - start);
+  EXPECT(limited.kind == balance_ReadingOrProblem_ok && limited.ok.wobble.strength == reading.ok.wobble.strength);
+
+  for (int at = SAMPLES - PERIOD; at < SAMPLES; at++) samples[at] = (samples[at] + 1000) / 2;
+  limited = balance_measure_with_limits(all_samples, RATE, all_marks, &limits);
+  EXPECT(limited.kind == balance_ReadingOrProblem_failed && limited.failed.kind == balance_Problem_below_floor);
+  EXPECT(limited.failed.below_floor == MARKS - 2);
 }
 
 static void test_large_job(void) {

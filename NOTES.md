@@ -31,6 +31,8 @@ None.
 - With or without a range, a recording is refused as clipped if its highest or lowest value is commoner
   than the next eight values together. A good recording with almost no noise can look so, if it spans
   only a few of the converter's steps or a harmonic flattens its top.
+- A spread that equals the floor is enough. It's worked out in floating point, so one that's within a
+  rounding error of the floor may go either way.
 - A floor that's negative or not finite is refused. So is a range with an end that isn't a number, or
   whose low end isn't below its high end. An end may be infinite.
 - A recording that `measure` refuses keeps that reason under any limits, even bad ones. Otherwise the

@@ -48,7 +48,7 @@ drum, and in a trial spin it spoils the calibration. Start from `balance_no_limi
 pass that to `balance_measure_with_limits`. A turn's *spread* is the root mean square of its samples
 about their own mean, and a recording is refused if any turn's spread is below the floor.
 
-To choose a floor, spin your best-balanced drum at the slowest speed, and find the least spread of any
+To choose a floor, spin your best-balanced drum at each speed, and find the least spread of any
 turn. Then find the greatest with the sensor unplugged and the motor running. Put the floor between the
 two, well clear of both. Noise above the floor still gets through, so if they overlap, no floor can
 tell a dead sensor from a good drum.
@@ -107,8 +107,8 @@ samples takes under 0.2 s.
   three samples. There's a turn from which none differs by more than 10% and one sample, so none is
   twice as long as another, as it would be after a missed mark. The samples never stay the same for
   as long as a turn. That the turn they're compared with is the median is only tested.
-- A recording that meets those terms, whichever turn the others are compared with, is refused just if
-  it looks clipped. What looks clipped is only tested.
+- A recording that meets those terms, whichever turn the others are compared with, is refused by
+  `measure` just if it looks clipped. What looks clipped is only tested.
 - No recording is measured if a sample in one of its turns reaches the stated range, or if a turn's
   spread is below the stated floor. Working out a spread is only tested.
 - Limits change no reading. A recording that's measured without them is refused just if it breaks them,
@@ -126,7 +126,8 @@ samples takes under 0.2 s.
 - Learning, predicting and the ideal correction, against simulated drums, and that their answers are
   finite at the ends of the ranges. No real drum has been tried.
 - How good the suggestions are. On small drums they equal a model that tries every plan. On large ones
-  the search may miss the best plan, and so may miss a target that could be met.
+  the search may miss the best plan, and so may miss a target that could be met. That's likelier if the
+  uncertainties leave some readings far less room than others.
 - The C interface, from raw samples to a second spin, under the address sanitizer. The sample station
   refuses a last spin that's at the wrong speed, below its floor or at the end of its range, and fails a
   drum whose strength is within the pass limit only without its uncertainty.

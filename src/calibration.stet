@@ -152,8 +152,8 @@ fn are_independent(first: [Weight], second: [Weight]) -> Bool {
 
 fn total_grams(weights: [Weight]) -> F64 { math.sum_of(weights, weight => weight.grams) }
 
-// Predicts each of a drum's readings once `weights` have been added to it. Each may be from 0 up
-// to a tonne.
+// Predicts each of a drum's readings once `weights` have been added to it. A weight's mass may be
+// anything from 0 up to a tonne.
 export fn Calibration.predict(self, plain: [Reading], weights: [Weight]) -> List<Wobble>
     fails Problem {
   claim succeeds

@@ -10,7 +10,7 @@ static const double speeds[SPEEDS] = {600, 1000, 1400};
 static const char *const end_names[RIG_ENDS] = {"front", "back"};
 static const double pass_limit = 0.4;
 
-// The rig's hum and noise alone give a live sensor a spread of over 0.7. An unplugged one has about 0.03.
+// Even on a balanced drum, the rig's live sensors have a spread of over 0.6. Unplugged, it's about 0.03.
 static const double sensor_floor = 0.3;
 
 typedef struct { balance_Reading readings[READINGS]; } Spin;

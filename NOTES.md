@@ -17,6 +17,11 @@ None.
    that I stated.
 9. I'm never told that a drum meets the target if any reading's predicted strength plus its uncertainty
    is over it.
+10. I can carry out a rework's steps as listed, with my stock. None touches a fixed weight, handles a
+    weight twice, or puts a weight in a slot that's full or not allowed.
+11. A rework's steps leave exactly the weights that are listed, and no more than the job permits.
+12. A rework's prediction is that of those very steps. After the last of them it's never worse than the
+    latest spin, in the sense of rule 4.
 
 ## Other rules that a user would notice
 - A recording needs two whole turns, each at least three samples long. Samples outside the marks aren't
@@ -59,7 +64,18 @@ None.
 - A slot that's listed twice, at the same end and within a thousandth of a degree, is refused.
 - A plan that meets the target beats one that doesn't, and then fewer weights win. If none meets it, the
   quietest wins, and a tie goes to fewer weights. Finding no useful weight isn't a failure.
+- A rework lists take-offs, then moves, then fits. Take-offs and fits are in slot order. A weight that's
+  taken off is scrap, and one in a slot that isn't allowed may stay or leave.
+- A rework that meets the target beats one that doesn't, and then fewer steps win, then fewer fits, then
+  the quietest. If none meets it, the quietest wins, and a tie to within rounding goes to fewer steps
+  and then fewer fits. If nothing helps, there are no steps.
+- With nothing on, a rework is the suggestion for as many weights as both the job and the steps permit.
+- A rework refuses a bad spin or job as `suggest` does, so its messages call the latest spin "the plain
+  spin". Next it refuses the first weight whose slot isn't in the job, whose slot holds an earlier one,
+  or whose mass is out of range, with the first of those reasons that applies. Last, it refuses a drum
+  with more weights on than the job permits, even if taking some off would mend that.
 - Predicted strengths, the overall figures and "never worse" take no account of uncertainty.
 - Angles may be any finite number. Those that the library works out are from 0 up to 360.
-- Trial and stocked weights are from a microgram to a tonne. `predict` takes any mass from 0 to a tonne.
+- Trial and stocked weights, and those on a drum that's reworked, are from a microgram to a tonne.
+  `predict` takes any mass from 0 to a tonne.
 - Samples and sample rates go up to 1e20, and strengths to 1e30.

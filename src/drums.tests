@@ -3,6 +3,8 @@
 
 import random
 import ./calibration { Calibration, Tolerances, Trial }
+import ./job { Bin, Job, Slot }
+import ./mounted { Mounted }
 import ./weight { End, Weight }
 import ./wobble { Reading, Wobble }
 
@@ -75,6 +77,28 @@ pub fn two_reading_calibration() -> Calibration {
     Tolerances {},
   )
 }
+
+// Returns evenly spaced slots, with the front's first.
+pub fn rings(per_end: Size) -> List<Slot> {
+  List.filled_by(2 * per_end, at => {
+    angle = 360.0 * F64(at % per_end) / F64(per_end)
+    Slot { end: if at < per_end { :front } else { :back }, angle, is_allowed: true }
+  })
+}
+
+pub fn plenty(sizes: [F64]) -> List<Bin> { sizes.map(grams => Bin { grams, count: 100 }) }
+
+const eight_slots: List<Slot> = rings(4)
+const ten_and_five: [Bin; 2] = [Bin { grams: 10.0, count: 1 }, Bin { grams: 5.0, count: 1 }]
+
+// Slots 0 to 3 are at the front, a quarter of a turn apart, and 4 to 7 are at the back.
+pub fn eight_slot_job() -> Job {
+  Job { slots: eight_slots, stock: ten_and_five, max_weights: 3, target: 0.1 }
+}
+
+pub fn loose(grams: F64, slot: Int) -> Mounted { Mounted { slot, grams, is_fixed: false } }
+
+pub fn fixed(grams: F64, slot: Int) -> Mounted { Mounted { slot, grams, is_fixed: true } }
 
 // Returns what the sensor shows when the drum has turned this far past its mark.
 fn Response.signal(self, weights: [Weight], turned: F64) -> F64 {

@@ -34,6 +34,10 @@ pub type Problem =
   | bad_floor
   | below_floor(Int)
   | bad_range
+  | weight_in_unknown_slot(Int)
+  | weight_in_full_slot(Int)
+  | bad_weight_mass(Int)
+  | too_many_weights
 
 // Returns a sentence for the station's operator or its log.
 export fn Problem.message(self) -> Text {
@@ -63,5 +67,9 @@ export fn Problem.message(self) -> Text {
     :bad_floor => "the sensor's floor is negative or isn't finite"
     :below_floor(at) => "the turn after mark {at} shows less than the floor: check the sensor"
     :bad_range => "the sensor's range needs two numbers, with its low end below its high end"
+    :weight_in_unknown_slot(at) => "weight {at} is in a slot that isn't in the job"
+    :weight_in_full_slot(at) => "weight {at} is in the same slot as an earlier one"
+    :bad_weight_mass(at) => "the mass of weight {at} is out of range"
+    :too_many_weights => "the drum has more weights on than the job permits"
   }
 }

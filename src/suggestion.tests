@@ -1,19 +1,9 @@
 import ./drums {
-  Drum, Response, are_alike, back, front, seeded_drum, simple_drum, two_reading_calibration,
-  two_readings, wobble,
+  Drum, Response, are_alike, back, front, plenty, rings, seeded_drum, simple_drum,
+  two_reading_calibration, two_readings, wobble,
 }
 import ./job { Bin, Slot }
 import ./problem { SpinItem }
-
-// Returns evenly spaced slots, with the front's first.
-fn rings(per_end: Size) -> List<Slot> {
-  List.filled_by(2 * per_end, at => {
-    angle = 360.0 * F64(at % per_end) / F64(per_end)
-    Slot { end: if at < per_end { :front } else { :back }, angle, is_allowed: true }
-  })
-}
-
-fn plenty(sizes: [F64]) -> List<Bin> { sizes.map(grams => Bin { grams, count: 100 }) }
 
 fn Drum.suggestion(
   self,

@@ -5,6 +5,7 @@ import random
 import ./calibration { Calibration, Tolerances, Trial }
 import ./job { Bin, Job, Slot }
 import ./mounted { Mounted }
+import ./step { Fit, Move, Step, TakeOff }
 import ./weight { End, Weight }
 import ./wobble { Reading, Wobble }
 
@@ -99,6 +100,12 @@ pub fn eight_slot_job() -> Job {
 pub fn loose(grams: F64, slot: Int) -> Mounted { Mounted { slot, grams, is_fixed: false } }
 
 pub fn fixed(grams: F64, slot: Int) -> Mounted { Mounted { slot, grams, is_fixed: true } }
+
+pub fn take_off(grams: F64, slot: Size) -> Step { :take_off(TakeOff { slot, grams }) }
+
+pub fn move(grams: F64, from: Size, to: Size) -> Step { :move(Move { from, to, grams }) }
+
+pub fn fit(grams: F64, slot: Size, bin: Size) -> Step { :fit(Fit { slot, bin, grams }) }
 
 // Returns what the sensor shows when the drum has turned this far past its mark.
 fn Response.signal(self, weights: [Weight], turned: F64) -> F64 {

@@ -1,40 +1,37 @@
 // Keeps the most promising few of the plans that it's offered.
 
-import ./job { Placement }
+type Entry<Plan: Owned> { rank: F64, plan: Plan }
 
-type Entry { rank: F64, plan: List<Placement> }
-
-pub type Shortlist {
+pub type Shortlist<Plan: Owned + Copy, Id: Key + Owned + Copy> {
   width: Size,
-  entries: List<Entry> = [],
+  entries: List<Entry<Plan>> = [],
   // A plan can be reached by adding its weights in any order, and its copies would crowd out
   // others.
-  seen: Set<List<(Size, Size)>> = Set(),
+  seen: Set<Id> = Set(),
   cutoff: F64 = F64.infinity(),
 }
 
-pub fn Shortlist.new(width: Size) -> Shortlist { Shortlist { width } }
+pub fn Shortlist.new(width: Size) -> Shortlist<Plan, Id> { Shortlist { width } }
 
-pub spec fn Shortlist.plans(self) -> [List<Placement>] { @entries.map(entry => entry.plan) }
+pub spec fn Shortlist.plans(self) -> [Plan] { @entries.map(entry => entry.plan) }
 
 // Tests whether a plan of this rank could make the list. Lower ranks are better.
 pub fn Shortlist.wants(self, rank: F64) -> Bool { rank < @cutoff }
 
-// The plan's weights have to be in the order of their slots.
-pub fn Shortlist.offer(edit self, take plan: List<Placement>, rank: F64) {
+// A plan is ignored if one with the same id has been offered.
+pub fn Shortlist.offer(edit self, take plan: Plan, id: Id, rank: F64) {
   claim every kept in @plans() {
     identical(kept, plan) or any earlier in (old self).plans() { identical(kept, earlier) }
   }
 
-  key = plan.map(placement => (placement.slot, placement.bin))
-  if @seen.has(key) { return }
-  @seen.add(key)
+  if @seen.has(id) { return }
+  @seen.add(id)
   @entries.push(Entry { rank, plan })
   if @entries.size >= 2 * @width { @trim() }
 }
 
 // Returns the best plans, best first.
-pub fn Shortlist.into_plans(take self) -> List<List<Placement>> {
+pub fn Shortlist.into_plans(take self) -> List<Plan> {
   @trim()
   @entries.map(entry => entry.plan)
 }

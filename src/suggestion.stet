@@ -111,7 +111,7 @@ fn Search.run(self, width: Size) -> Suggestion {
     invariant @is_sound(best)
     invariant every plan in plans { @job.permits(plan) }
 
-    var shortlist = Shortlist(width)
+    var shortlist = Shortlist<List<Placement>, List<(Size, Size)>>.new(width)
     for plan in plans {
       invariant @is_sound(best)
       invariant every kept in shortlist.plans() { @job.permits(kept) }
@@ -136,7 +136,7 @@ fn Search.run(self, width: Size) -> Suggestion {
           }
         }
 
-        if shortlist.wants(score.rank()) { shortlist.offer(longer, score.rank()) }
+        if shortlist.wants(score.rank()) { shortlist.offer(longer, id_of(longer), score.rank()) }
       }
     }
 
@@ -144,6 +144,11 @@ fn Search.run(self, width: Size) -> Suggestion {
   }
 
   best
+}
+
+// A plan's weights are in the order of their slots, so it has just one id.
+fn id_of(plan: [Placement]) -> List<(Size, Size)> {
+  plan.map(placement => (placement.slot, placement.bin))
 }
 
 fn weights_of(plan: [Placement]) -> List<Weight> { plan.map(placement => placement.weight) }

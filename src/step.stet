@@ -1,6 +1,6 @@
 // The steps of a rework, and which of them an operator can carry out.
 
-import ./job { Job }
+import ./job { Job, Placement }
 import ./mounted { Mounted }
 import ./weight { Weight }
 
@@ -13,6 +13,10 @@ pub data Move { from: Size, to: Size, grams: F64 }
 pub data Fit { slot: Size, bin: Size, grams: F64 }
 
 pub type Step = take_off(TakeOff) | move(Move) | fit(Fit)
+
+pub fn Step.of(placement: Placement) -> Step {
+  :fit(Fit { slot: placement.slot, bin: placement.bin, grams: placement.weight.grams })
+}
 
 // Returns the slot that the weight leaves.
 pub fn Step.source(self) -> Size? {
@@ -77,6 +81,46 @@ pub fn Bench.allows(self, done: [Step], next: Step) -> Bool {
 
 pub fn Bench.allows_all(self, steps: [Step]) -> Bool {
   every at in 0..steps.size { @allows(steps[..at], steps[at]) }
+}
+
+// Returns every step that's worth trying: take-offs, then moves, then fits, each in slot order.
+pub fn Bench.choices(self) -> List<Step> {
+  loose = @weights.filter(weight => not weight.is_fixed).sorted_by(weight => weight.slot)
+  var choices = List<Step>()
+  for weight in loose {
+    choices.push(:take_off(TakeOff { slot: weight.slot, grams: weight.grams }))
+  }
+
+  for weight in loose {
+    for to, place in @job.slots {
+      if not (place.is_allowed and @could_use(to, weight.grams)) { continue }
+      choices.push(:move(Move { from: weight.slot, to, grams: weight.grams }))
+    }
+  }
+
+  for choice in @job.choices() {
+    if not @could_use(choice.slot, choice.weight.grams) { continue }
+    choices.push(Step.of(choice))
+  }
+
+  choices
+}
+
+// A plan that replaces a weight with one of the same mass does the work of a shorter plan, in which
+// the first weight stays and the second takes over its step.
+fn Bench.could_use(self, slot: Size, grams: F64) -> Bool {
+  not @weights.any(weight => weight.slot == slot and (weight.is_fixed or weight.grams == grams))
+}
+
+// Puts steps in an order that can be carried out, if there is one. Each comes as early as it can
+// after those that were before it, so steps in the order of the `choices` keep their three groups.
+pub fn Bench.in_working_order(self, take steps: List<Step>) -> List<Step>? {
+  for at in 0..steps.size {
+    skipped = try steps[at..].find_where(step => @allows(steps[..at], step))
+    for later in reverse at..at + skipped { steps.swap(later, later + 1) }
+  }
+
+  steps
 }
 
 // Returns the weights that are on after these steps, in the order of their slots.

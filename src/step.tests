@@ -46,3 +46,24 @@ test "the steps leave weights in slot order, and change the slots that they name
   expect bench().changes(steps)
     == [back(-3.0, 0.0), front(-7.0, 0.0), back(7.0, 180.0), front(5.0, 0.0)]
 }
+
+test "the choices leave out fixed weights, and swapping a weight for its like" {
+  job = Job { ..eight_slot_job(), slots: eight_slot_job().slots[..3] }
+  expect Bench { job, weights: [loose(5.0, 2), fixed(3.0, 1), loose(7.0, 0)] }.choices() == [
+    take_off(7.0, 0),
+    take_off(5.0, 2),
+    move(7.0, 0, 2),
+    move(5.0, 2, 0),
+    fit(10.0, 0, bin: 0),
+    fit(5.0, 0, bin: 1),
+    fit(10.0, 2, bin: 0),
+  ]
+}
+
+test "a move waits for its slot to be emptied, and so weights can't go round in a ring" {
+  chain = Bench { ..bench(), weights: [loose(1.0, 0), loose(2.0, 1), loose(3.0, 2)] }
+  (first, second, refill) = (move(1.0, 0, 1), move(2.0, 1, 2), fit(5.0, 0, bin: 1))
+  expect chain.in_working_order([first, second, move(3.0, 2, 3), refill])
+    == some([move(3.0, 2, 3), second, first, refill].list())
+  expect chain.in_working_order([first, second, move(3.0, 2, 0)]) is none
+}

@@ -7,5 +7,6 @@ must not panic
 
 import ./src/calibration
 import ./src/problem
+import ./src/rework
 import ./src/suggestion
 import ./src/wobble

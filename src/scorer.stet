@@ -23,11 +23,11 @@ pub fn Score.rank(self) -> F64 { @power + excess_penalty * @excess }
 // than its `goal`.
 type Bounds { ceiling: F64, goal: F64 }
 
-fn Bounds.new(reading: Reading, target: F64) -> Bounds {
+fn Bounds.new(reading: Reading, target: F64, slack: F64) -> Bounds {
   // The allowance for rounding is a share of the whole target, however little room is left.
-  room = target * (1.0 + rounding) - reading.uncertainty
+  room = target * (1.0 + rounding) - reading.uncertainty + slack
   Bounds {
-    ceiling: max(reading.wobble.strength, target).powi(2) * (1.0 + rounding),
+    ceiling: (max(reading.wobble.strength, target) + slack).powi(2) * (1.0 + rounding),
     goal: if room < 0.0 { -F64.infinity() } else { room * room },
   }
 }
@@ -39,10 +39,11 @@ pub type Scorer {
   pub record: Score,
 }
 
-pub fn Scorer.new(plain: [Reading], target: F64) -> Scorer {
+// Scores give each reading the benefit of the doubt, by a strength of `slack`.
+pub fn Scorer.new(plain: [Reading], target: F64, slack: F64 = 0.0) -> Scorer {
   power = math.sum_of(plain, reading => reading.wobble.strength.powi(2))
   Scorer {
-    bounds: plain.map(reading => Bounds(reading, target)),
+    bounds: plain.map(reading => Bounds(reading, target, slack)),
     min_gain: power * rounding,
     record: Score { power, excess: 0.0, meets_target: false },
   }

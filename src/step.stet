@@ -83,6 +83,12 @@ pub fn Bench.allows_all(self, steps: [Step]) -> Bool {
   every at in 0..steps.size { @allows(steps[..at], steps[at]) }
 }
 
+// Tests that the steps leave no more weights on than the job permits.
+pub fn Bench.has_room_for(self, steps: [Step]) -> Bool {
+  @weights.size + steps.count(step => step is :fit(_))
+    <= @job.max_weights + steps.count(step => step is :take_off(_))
+}
+
 // Returns every step that's worth trying: take-offs, then moves, then fits, each in slot order.
 pub fn Bench.choices(self) -> List<Step> {
   loose = @weights.filter(weight => not weight.is_fixed).sorted_by(weight => weight.slot)

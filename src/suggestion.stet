@@ -159,12 +159,7 @@ fn Search.assess_if_helpful(self, plan: [Placement]) -> Suggestion? {
   claim if result is some(helpful) { @is_sound(helpful) }
 
   suggestion = @assess(plan)
-  for at, after in suggestion.predicted {
-    if not (after.strength <= @plain[at].wobble.strength or after.strength <= @job.target) {
-      return none
-    }
-  }
-
+  if not spares_each_reading(suggestion.predicted, @plain, @job.target) { return none }
   if suggestion.overall_after < suggestion.overall_before { suggestion } else { none }
 }
 
@@ -177,12 +172,25 @@ fn Search.assess(self, plan: [Placement]) -> Suggestion {
     predicted,
     overall_before: overall(wobbles_of(@plain)),
     overall_after: overall(predicted),
-    meets_target: every at in 0..predicted.size {
-      predicted[at].strength + @plain[at].uncertainty <= @job.target
-    },
+    meets_target: is_within_target(predicted, @plain, @job.target),
   }
 }
 
-fn overall(wobbles: [Wobble]) -> F64 {
+// Tests that no reading rises to above the target.
+pub fn spares_each_reading(predicted: [Wobble], spin: [Reading], target: F64) -> Bool {
+  require predicted.size == spin.size
+
+  every at, after in predicted {
+    after.strength <= spin[at].wobble.strength or after.strength <= target
+  }
+}
+
+pub fn is_within_target(predicted: [Wobble], spin: [Reading], target: F64) -> Bool {
+  require predicted.size == spin.size
+
+  every at, after in predicted { after.strength + spin[at].uncertainty <= target }
+}
+
+pub fn overall(wobbles: [Wobble]) -> F64 {
   (math.sum_of(wobbles, wobble => wobble.strength * wobble.strength) / F64(wobbles.size)).sqrt()
 }

@@ -1,0 +1,153 @@
+// Plans how to take off, move and fit weights on a drum that already has some.
+//
+// Like a suggestion, it comes from a beam search, in which each round's plans are one step longer.
+
+import ./calibration { Calibration }
+import ./job { Job }
+import ./mounted { Mounted }
+import ./phasor { Phasor, norm }
+import ./problem { Problem }
+import ./scorer { Scorer }
+import ./shortlist { Shortlist }
+import ./standing { Standing }
+import ./step { Bench, Step }
+import ./suggestion { is_within_target, overall, spares_each_reading, suggest }
+import ./wobble { Reading, Wobble, wobbles_of }
+
+pub data Rework {
+  // What to do, in this order. Take-offs come first, then moves, then fits.
+  steps: List<Step>,
+  // The weights that are then on, in the order of their slots. The next rework takes these.
+  weights: List<Mounted>,
+  // What each reading should be after the last step.
+  predicted: List<Wobble>,
+  // The root mean square of the readings' strengths, in the latest spin and after the last step.
+  overall_before: F64,
+  overall_after: F64,
+  // Whether every predicted strength, plus that reading's uncertainty in the latest spin, is within
+  // the job's target. Errors in the calibration aren't counted.
+  meets_target: Bool,
+}
+
+// How many plans each round keeps. The time taken is in proportion to it.
+const beam_width = 5000
+
+// Steps can cancel out, and leave a rounding error that's in proportion to them and not to the
+// spin. Strengths count as equal if they differ by less than this fraction of the larger of those.
+const rounding = 1e-13
+
+// Plans up to `max_steps` steps for a drum that had these `weights` on in its `latest` spin: the
+// fewest that it finds to meet the job's target, or else those that leave the least vibration
+// overall. If none would help, there are none. The job's stock is what's left in the bins, and its
+// `max_weights` counts all the weights that are on at the end.
+export fn rework(
+  calibration: Calibration,
+  latest: [Reading],
+  job: Job,
+  max_steps: u32,
+  weights: [Mounted],
+) -> Rework fails Problem {
+  calibration.check_plain_spin(latest)
+  job.check()
+  mounted.check(weights, job)
+
+  search = Search { calibration, latest, bench: Bench { job, weights }, max_steps }
+  if not weights.is_empty() { return search.run(beam_width) }
+
+  suggested =
+    suggest(calibration, latest, Job { ..job, max_weights: min(job.max_weights, max_steps) })
+  search.assess(suggested.placements.map(Step.of))
+}
+
+type Search { calibration: read Calibration, latest: [Reading], bench: Bench, max_steps: u32 }
+  claim @latest.size == @calibration.reading_count()
+
+// A plan's steps, as indexes into the bench's choices, in ascending order.
+type Plan = List<Size>
+
+fn Search.run(self, width: Size) -> Rework {
+  choices = @bench.choices()
+  effects = choices.map(choice => @calibration.effects(@bench.changes([choice])))
+  spin = @latest.map(reading => reading.wobble.phasor())
+  slack = rounding * max(norm(spin), effects.map(norm).max() else 0.0)
+  scorer = Scorer(@latest, @bench.job.target, slack)
+  var best = @assess([])
+  var plans: List<Plan> = [[]]
+
+  for length in 1..=Int(@max_steps) {
+    if plans.is_empty() or best.meets_target { break }
+
+    var record = best.standing()
+    var shortlist = Shortlist<Plan, Plan>.new(width)
+    for plan in plans {
+      done = plan.map(at => choices[at])
+      left = @predict(done).map(wobble => wobble.phasor())
+      fits_done = count_fits(done)
+      for at, choice in choices {
+        score = scorer.score(left, effects[at])
+        may_win = score.excess == 0.0
+          and Standing {
+            meets_target: score.meets_target,
+            steps: length,
+            fits: fits_done + count_fits([choice]),
+            overall: (score.power / F64(@latest.size)).sqrt() - slack,
+          }.beats(record, slack)
+
+        is_promising = length < @max_steps and shortlist.wants(score.rank())
+        if not (may_win or is_promising) { continue }
+
+        longer = (plan + [at]).sorted()
+        steps = @bench.in_working_order(longer.map(each => choices[each])) else continue
+        if not @bench.has_room_for(steps) { continue }
+        if is_promising { shortlist.offer(longer, longer, score.rank()) }
+        if may_win
+            and @assess_if_helpful(steps) is some(helpful)
+            and helpful.standing().beats(record, slack) {
+          record = helpful.standing()
+          best = helpful
+        }
+      }
+    }
+
+    plans = shortlist.into_plans()
+  }
+
+  best
+}
+
+fn count_fits(steps: [Step]) -> Int { steps.count(step => step is :fit(_)) }
+
+fn Rework.standing(self) -> Standing {
+  Standing {
+    meets_target: @meets_target,
+    steps: @steps.size,
+    fits: count_fits(@steps),
+    overall: @overall_after,
+  }
+}
+
+// A score is only an estimate, so a plan has to pass on the very numbers that the station will see.
+fn Search.assess_if_helpful(self, steps: [Step]) -> Rework? {
+  if steps.size > @max_steps or not @bench.allows_all(steps) { return none }
+
+  answer = @assess(steps)
+  if answer.weights.size > @bench.job.max_weights { return none }
+  if not spares_each_reading(answer.predicted, @latest, @bench.job.target) { return none }
+  if answer.overall_after < answer.overall_before { answer } else { none }
+}
+
+fn Search.assess(self, steps: [Step]) -> Rework {
+  predicted = @predict(steps)
+  Rework {
+    steps,
+    weights: @bench.weights_after(steps),
+    predicted,
+    overall_before: overall(wobbles_of(@latest)),
+    overall_after: overall(predicted),
+    meets_target: is_within_target(predicted, @latest, @bench.job.target),
+  }
+}
+
+fn Search.predict(self, steps: [Step]) -> List<Wobble> {
+  @calibration.wobbles_with(@latest, @bench.changes(steps))
+}

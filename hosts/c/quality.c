@@ -2,16 +2,11 @@
 // million of them. It's in C for speed, and shares nothing with the library.
 #include <complex.h>
 #include <math.h>
-#include <stdint.h>
 #include <stdio.h>
 #include <stdlib.h>
-#include "balance.h"
+#include "survey.h"
 
-enum { READINGS = 6, ENDS = 2, PER_END = 24, SLOTS = ENDS * PER_END, BINS = 6, MAX_WEIGHTS = 4 };
-enum { DRUMS = 20 };
-static const balance_Bin stock[BINS] = {{2, 99}, {5, 99}, {10, 99}, {20, 99}, {30, 99}, {50, 99}};
-
-typedef enum { ORDINARY, BLOCKED_ARC, QUIET_READING, ODD_READING, KINDS } Kind;
+enum { DRUMS = 20, MAX_WEIGHTS = 4 };
 
 // A gap is how much more vibration a suggestion leaves than the best plan, as a percentage of the
 // drum's vibration to begin with. Each limit is a little above what the search does on these very
@@ -22,55 +17,6 @@ static const struct { const char *name; double max_mean_gap, max_gap; } limits[K
   [QUIET_READING] = {"one reading nearly silent", 0.15, 1},
   [ODD_READING] = {"one reading at odds with the rest", 0.1, 2},
 };
-
-typedef struct {
-  double complex response[ENDS][READINGS];  // To one gram at 0 degrees.
-  double complex plain[READINGS];
-  balance_Slot slots[SLOTS];
-  double complex effect[SLOTS][BINS][READINGS];
-} Drum;
-
-// Returns a number from 0 to 1.
-static double uniform(void) {
-  static uint64_t state = 1;
-  state = state * 6364136223846793005u + 1442695040888963407u;
-  return (double)(state >> 32) / 4294967296.0;
-}
-
-static double complex polar(double length, double degrees) { return length * cexp(I * degrees * M_PI / 180); }
-static double power(double complex z) { return creal(z) * creal(z) + cimag(z) * cimag(z); }
-static double rpm_of(int reading) { return 1400 - 400 * (reading / ENDS); }
-
-static void make_drum(Kind kind, Drum *drum) {
-  double complex flaws[ENDS];
-  for (int end = 0; end < ENDS; end++) {
-    double grams = 10 + 50 * uniform();
-    flaws[end] = polar(grams, 360 * uniform());
-  }
-
-  for (int at = 0; at < READINGS; at++) {
-    double near = rpm_of(at) / 10000 * (0.8 + 0.4 * uniform()), far = near * 0.6 * uniform();
-    for (int end = 0; end < ENDS; end++) drum->response[end][at] = polar(end == at % ENDS ? near : far, 360 * uniform());
-
-    // The flaws all but cancel in this reading, and any plan that raises it is ruled out.
-    if (kind == QUIET_READING && at == 0) drum->response[1][at] = -0.97 * drum->response[0][at] * flaws[0] / flaws[1];
-    drum->plain[at] = drum->response[0][at] * flaws[0] + drum->response[1][at] * flaws[1];
-  }
-
-  // Something else masks the flaws in this reading, so the plans that cancel them would raise it.
-  if (kind == ODD_READING) drum->plain[READINGS - 1] *= 0.05 + 0.3 * uniform();
-
-  for (int slot = 0; slot < SLOTS; slot++) {
-    int end = slot / PER_END, place = slot % PER_END;
-    double angle = 360.0 * place / PER_END;
-    drum->slots[slot] = (balance_Slot){.end = end, .angle = angle, .is_allowed = kind != BLOCKED_ARC || place >= PER_END / 3};
-    for (int bin = 0; bin < BINS; bin++) {
-      for (int at = 0; at < READINGS; at++) {
-        drum->effect[slot][bin][at] = drum->response[end][at] * polar(stock[bin].grams, angle);
-      }
-    }
-  }
-}
 
 // Lowers `best` to the least total power that up to `weights` more weights can leave, in the slots
 // from `first` on, with no reading above what it was.
@@ -103,36 +49,17 @@ static double best_overall(const Drum *drum) {
   return sqrt(best / READINGS);
 }
 
-// Fills in the readings with this many grams at 0 degrees.
-static balance_ReadingSlice spin(const Drum *drum, int end, double grams, balance_Reading *readings) {
-  for (int at = 0; at < READINGS; at++) {
-    double complex wobble = drum->plain[at] + grams * drum->response[end][at];
-    readings[at] = (balance_Reading){.rpm = rpm_of(at), .wobble = {cabs(wobble), carg(wobble) * 180 / M_PI}};
-  }
-  return (balance_ReadingSlice){readings, READINGS};
-}
-
 static double gap_of(const Drum *drum) {
-  balance_Reading readings[1 + ENDS][READINGS];
-  balance_ReadingSlice plain = spin(drum, 0, 0, readings[ENDS]);
-  balance_Weight weights[ENDS];
-  balance_Trial trials[ENDS];
-  for (int end = 0; end < ENDS; end++) {
-    weights[end] = (balance_Weight){.end = end, .angle = 0, .grams = 100};
-    trials[end] = (balance_Trial){.weights = {&weights[end], 1}, .readings = spin(drum, end, 100, readings[end])};
-  }
-
-  balance_Tolerances tolerances = balance_default_tolerances();
-  balance_CalibrationOrProblem learned = balance_Calibration_learn(plain, &trials[0], &trials[1], &tolerances);
-  if (learned.kind != balance_CalibrationOrProblem_ok) abort();
-
+  balance_Reading readings[READINGS];
+  balance_ReadingSlice plain = spin(drum, 0, 0, readings);
+  balance_Calibration calibration = calibrate(drum);
   balance_Job job = {.slots = {drum->slots, SLOTS}, .stock = {stock, BINS}, .max_weights = MAX_WEIGHTS, .target = 0};
-  balance_SuggestionOrProblem suggested = balance_suggest(&learned.ok, plain, &job);
+  balance_SuggestionOrProblem suggested = balance_suggest(&calibration, plain, &job);
   if (suggested.kind != balance_SuggestionOrProblem_ok) abort();
 
   double gap = 100 * (suggested.ok.overall_after - best_overall(drum)) / suggested.ok.overall_before;
   balance_drop_Suggestion(&suggested.ok);
-  balance_drop_Calibration(&learned.ok);
+  balance_drop_Calibration(&calibration);
   return gap;
 }
 

@@ -29,8 +29,9 @@ pub data Rework {
   meets_target: Bool,
 }
 
-// How many plans each round keeps. The time taken is in proportion to it.
-const beam_width = 5000
+// How many plans each round keeps. The time taken is in proportion to it. It's more than a
+// suggestion needs, since a good rework is often loud until its last step.
+const beam_width = 20_000
 
 // Steps can cancel out, and leave a rounding error that's in proportion to them and not to the
 // spin. Strengths count as equal if they differ by less than this fraction of the larger of those.
@@ -96,7 +97,7 @@ fn Search.run(self, width: Size) -> Rework {
         is_promising = length < @max_steps and shortlist.wants(score.rank())
         if not (may_win or is_promising) { continue }
 
-        longer = (plan + [at]).sorted()
+        longer = (plan[..] + [at]).sorted()
         steps = @bench.in_working_order(longer.map(each => choices[each])) else continue
         if not @bench.has_room_for(steps) { continue }
         if is_promising { shortlist.offer(longer, longer, score.rank()) }

@@ -10,7 +10,7 @@ enum { DRUMS = 4, WEIGHTS = 6, MAX_STEPS = 4, CASES = 4, STAYS = -1, SCRAPPED = 
 // latest spin's. Each limit is a little above what the search does on these very drums.
 static const struct { const char *name; Kind kind; int max_weights; double max_mean_gap, max_gap; } cases[CASES] = {
   {"no room for more weights", ORDINARY, WEIGHTS, 0.25, 1},
-  {"room for four more", ORDINARY, WEIGHTS + 4, 0.25, 1},
+  {"room for four more", ORDINARY, WEIGHTS + 4, 0.01, 0.1},
   {"a third of the slots blocked", BLOCKED_ARC, WEIGHTS + 2, 0.01, 0.1},
   {"one reading at odds with the rest", ODD_READING, WEIGHTS + 2, 0.01, 0.1},
 };

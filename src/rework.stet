@@ -10,7 +10,7 @@ import ./problem { Problem }
 import ./scorer { Scorer }
 import ./shortlist { Shortlist }
 import ./standing { Standing }
-import ./step { Bench, Step }
+import ./step { Bench, Step, keeps_fixed, keeps_to_stock }
 import ./suggestion { is_within_target, overall, spares_each_reading, suggest }
 import ./wobble { Reading, Wobble, wobbles_of }
 
@@ -27,6 +27,34 @@ pub data Rework {
   // Whether every predicted strength, plus that reading's uncertainty in the latest spin, is within
   // the job's target. Errors in the calibration aren't counted.
   meets_target: Bool,
+}
+
+// The rework's figures are those of its own steps.
+spec fn describes(
+  answer: Rework,
+  calibration: Calibration,
+  latest: [Reading],
+  bench: Bench,
+) -> Bool {
+  latest.size == calibration.reading_count()
+    and every step in answer.steps { bench.has_slots_for(step) }
+    and identical(answer.predicted, calibration.wobbles_with(latest, bench.changes(answer.steps)))
+    and identical(answer.overall_before, overall(wobbles_of(latest)))
+    and identical(answer.overall_after, overall(answer.predicted))
+    and answer.meets_target == every at, wobble in answer.predicted {
+      wobble.strength + latest[at].uncertainty <= bench.job.target
+    }
+}
+
+// Either there are no steps and nothing changes, or the drum is quieter overall and no reading
+// rises above the target.
+spec fn is_no_worse(answer: Rework, latest: [Reading], target: F64) -> Bool {
+  if answer.predicted.size != latest.size { return false }
+  if answer.steps.is_empty() { return identical(answer.predicted, wobbles_of(latest)) }
+
+  answer.overall_after < answer.overall_before and every at, after in answer.predicted {
+    after.strength <= latest[at].wobble.strength or after.strength <= target
+  }
 }
 
 // How many plans each round keeps. The time taken is in proportion to it. It's more than a
@@ -48,6 +76,42 @@ export fn rework(
   max_steps: u32,
   weights: [Mounted],
 ) -> Rework fails Problem {
+  spec bench = Bench { job, weights }
+
+  claim if succeeds {
+    bench.can_carry_out(result.steps) and result.steps.size <= max_steps
+  }
+
+  claim if succeeds { bench.leaves(result.steps, result.weights) }
+  claim if succeeds { result.weights.size <= job.max_weights }
+  claim if succeeds { describes(result, calibration, latest, bench) }
+  claim if succeeds { is_no_worse(result, latest, job.target) }
+
+  // No fixed weight is disturbed, no bin runs out, and the next rework accepts what's left on.
+  claim if succeeds {
+    every weight in weights {
+      if weight.is_fixed {
+        any kept in result.weights { identical(kept, weight) }
+      }
+    }
+  } by {
+    if weight.is_fixed { keeps_fixed(bench, result.steps, weight) }
+  }
+
+  claim if succeeds {
+    every bin in 0..job.stock.size {
+      result.steps.count(step => step.draws_on(bin)) <= job.stock[bin].count
+    }
+  } by {
+    keeps_to_stock(bench, result.steps, bin)
+  }
+
+  claim if succeeds { mounted.are_valid(result.weights, job) }
+
+  // It only refuses bad input.
+  claim succeeds
+    == (calibration.accepts(latest) and job.is_valid() and mounted.are_valid(weights, job))
+
   calibration.check_plain_spin(latest)
   job.check()
   mounted.check(weights, job)
@@ -57,34 +121,61 @@ export fn rework(
 
   suggested =
     suggest(calibration, latest, Job { ..job, max_weights: min(job.max_weights, max_steps) })
-  search.assess(suggested.placements.map(Step.of))
+  search.assess_if_helpful(suggested.placements.map(Step.of)) else search.leave_alone()
 }
 
 type Search { calibration: read Calibration, latest: [Reading], bench: Bench, max_steps: u32 }
   claim @latest.size == @calibration.reading_count()
+  claim mounted.are_valid(@bench.weights, @bench.job)
+
+spec fn Search.is_sound(self, answer: Rework) -> Bool {
+  @bench.can_carry_out(answer.steps)
+    and answer.steps.size <= @max_steps
+    and @bench.leaves(answer.steps, answer.weights)
+    and answer.weights.size <= @bench.job.max_weights
+    and describes(answer, @calibration, @latest, @bench)
+    and is_no_worse(answer, @latest, @bench.job.target)
+}
 
 // A plan's steps, as indexes into the bench's choices, in ascending order.
 type Plan = List<Size>
 
 fn Search.run(self, width: Size) -> Rework {
+  claim @is_sound(result)
+
   choices = @bench.choices()
   effects = choices.map(choice => @calibration.effects(@bench.changes([choice])))
   spin = @latest.map(reading => reading.wobble.phasor())
   slack = rounding * max(norm(spin), effects.map(norm).max() else 0.0)
   scorer = Scorer(@latest, @bench.job.target, slack)
-  var best = @assess([])
+  var best = @leave_alone()
   var plans: List<Plan> = [[]]
 
   for length in 1..=Int(@max_steps) {
+    invariant @is_sound(best)
+    invariant every plan in plans {
+      every at in plan { at < choices.size }
+    }
+
     if plans.is_empty() or best.meets_target { break }
 
     var record = best.standing()
     var shortlist = Shortlist<Plan, Plan>.new(width)
     for plan in plans {
+      invariant @is_sound(best)
+      invariant every kept in shortlist.plans() {
+        every each in kept { each < choices.size }
+      }
+
       done = plan.map(at => choices[at])
       left = @predict(done).map(wobble => wobble.phasor())
       fits_done = count_fits(done)
       for at, choice in choices {
+        invariant @is_sound(best)
+        invariant every kept in shortlist.plans() {
+          every each in kept { each < choices.size }
+        }
+
         score = scorer.score(left, effects[at])
         may_win = score.excess == 0.0
           and Standing {
@@ -129,6 +220,8 @@ fn Rework.standing(self) -> Standing {
 
 // A score is only an estimate, so a plan has to pass on the very numbers that the station will see.
 fn Search.assess_if_helpful(self, steps: [Step]) -> Rework? {
+  claim if result is some(helpful) { @is_sound(helpful) }
+
   if steps.size > @max_steps or not @bench.allows_all(steps) { return none }
 
   answer = @assess(steps)
@@ -137,7 +230,19 @@ fn Search.assess_if_helpful(self, steps: [Step]) -> Rework? {
   if answer.overall_after < answer.overall_before { answer } else { none }
 }
 
+fn Search.leave_alone(self) -> Rework {
+  claim @is_sound(result)
+
+  answer = @assess([])
+  proof pigeonhole(answer.weights, weight => weight.slot, @bench.weights.map(weight => weight.slot))
+  answer
+}
+
 fn Search.assess(self, steps: [Step]) -> Rework {
+  proved require every step in steps { @bench.has_slots_for(step) }
+  claim identical(result.steps, steps) and @bench.leaves(steps, result.weights)
+  claim describes(result, @calibration, @latest, @bench)
+
   predicted = @predict(steps)
   Rework {
     steps,
@@ -150,5 +255,7 @@ fn Search.assess(self, steps: [Step]) -> Rework {
 }
 
 fn Search.predict(self, steps: [Step]) -> List<Wobble> {
+  proved require every step in steps { @bench.has_slots_for(step) }
+
   @calibration.wobbles_with(@latest, @bench.changes(steps))
 }

@@ -10,7 +10,7 @@ import ./problem { Problem }
 import ./scorer { Scorer }
 import ./shortlist { Shortlist }
 import ./standing { Standing }
-import ./step { Bench, Step, keeps_fixed, keeps_to_stock }
+import ./step { Bench, Step, fits_an_empty_drum, keeps_fixed, keeps_to_stock }
 import ./suggestion { is_within_target, overall, spares_each_reading, suggest }
 import ./wobble { Reading, Wobble, wobbles_of }
 
@@ -108,6 +108,14 @@ export fn rework(
 
   claim if succeeds { mounted.are_valid(result.weights, job) }
 
+  // With nothing on and enough steps, it's the suggestion.
+  claim if succeeds and weights.is_empty() and max_steps >= job.max_weights {
+    suggest(calibration, latest, job) returns suggested
+      and identical(result.steps, suggested.placements.map(Step.of))
+      and identical(result.predicted, suggested.predicted)
+      and result.meets_target == suggested.meets_target
+  }
+
   // It only refuses bad input.
   claim succeeds
     == (calibration.accepts(latest) and job.is_valid() and mounted.are_valid(weights, job))
@@ -121,7 +129,14 @@ export fn rework(
 
   suggested =
     suggest(calibration, latest, Job { ..job, max_weights: min(job.max_weights, max_steps) })
-  search.assess_if_helpful(suggested.placements.map(Step.of)) else search.leave_alone()
+  proof fits_an_empty_drum(bench, suggested.placements)
+  answer = search.assess(suggested.placements.map(Step.of))
+  proof pigeonhole(
+    answer.weights,
+    weight => weight.slot,
+    suggested.placements.map(placement => Int(placement.slot)),
+  )
+  answer
 }
 
 type Search { calibration: read Calibration, latest: [Reading], bench: Bench, max_steps: u32 }

@@ -150,6 +150,21 @@ pub proof fn keeps_to_stock(bench: Bench, steps: [Step], bin: Size) {
   if not steps.is_empty() { keeps_to_stock(bench, steps[..steps.size - 1], bin) }
 }
 
+// A suggestion's placements can be carried out as fits, and add just their own weights.
+pub proof fn fits_an_empty_drum(bench: Bench, plan: [Placement]) {
+  spec steps = plan.map(Step.of)
+
+  require bench.weights.is_empty(), bench.job.is_valid(), bench.job.permits(plan)
+
+  claim bench.can_carry_out(steps)
+  claim identical(
+    steps.flat_map(step => bench.changes_of(step)),
+    plan.map(placement => placement.weight),
+  )
+
+  if not plan.is_empty() { fits_an_empty_drum(bench, plan[..plan.size - 1]) }
+}
+
 // Returns what a slot holds after these steps.
 fn Bench.weight_in(self, slot: Int, done: [Step]) -> Mounted? {
   claim identical(result, @holder(slot, done))

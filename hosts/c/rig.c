@@ -5,6 +5,7 @@
 
 static const double TAU = 6.283185307179586;
 static double complex unbalance[RIG_ENDS];
+static double response_factor = 1;
 static uint64_t noise_state;
 
 // Returns a number from -1 to 1.
@@ -21,8 +22,11 @@ static double complex response(double rpm, double resonant_rpm) {
 
 void rig_load_drum(unsigned seed) {
   unbalance[RIG_FRONT] = unbalance[RIG_BACK] = 0;
+  response_factor = 1;
   noise_state = seed;
 }
+
+void rig_set_response(double factor) { response_factor = factor; }
 
 void rig_add_mass(int end, double angle, double grams) {
   // A mass at a greater angle comes round later.
@@ -33,7 +37,7 @@ void rig_spin(double rpm, Recording *recording) {
   // The drum bounces on its springs, and rocks from end to end.
   double complex bounce = (unbalance[RIG_FRONT] + unbalance[RIG_BACK]) * response(rpm, 220);
   double complex rock = (unbalance[RIG_FRONT] - unbalance[RIG_BACK]) * response(rpm, 330) * 0.6;
-  double complex wobble[RIG_ENDS] = {bounce + rock, bounce - rock};
+  double complex wobble[RIG_ENDS] = {response_factor * (bounce + rock), response_factor * (bounce - rock)};
 
   double period = RIG_SAMPLE_RATE * 60 / rpm, first_mark = period * (1 + noise()) / 2;
   recording->mark_count = 0;

@@ -16,6 +16,9 @@ typedef struct {
 // Puts a perfectly balanced drum on the rig. The seed decides the sensors' noise.
 void rig_load_drum(unsigned seed);
 
+// Makes the drum shake this many times as hard as usual, until another is loaded.
+void rig_set_response(double factor);
+
 // Adds mass to the drum, or takes it off if `grams` is negative.
 void rig_add_mass(int end, double angle, double grams);
 

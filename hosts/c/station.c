@@ -1,4 +1,5 @@
-// A small test station, which balances one drum on a simulated rig.
+// A small test station, which balances one drum on a simulated rig. An argument such as 10 makes the
+// drum respond that many percent more strongly than it did in the calibration.
 #include <math.h>
 #include <stdio.h>
 #include <stdlib.h>
@@ -6,6 +7,7 @@
 #include "rig.h"
 
 enum { SPEEDS = 3, READINGS = SPEEDS * RIG_ENDS, SLOTS_PER_END = 24, SLOTS = 2 * SLOTS_PER_END };
+enum { BINS = 4, MAX_WEIGHTS = 6, MAX_REWORKS = 2, MAX_STEPS = 4 };
 static const double speeds[SPEEDS] = {600, 1000, 1400};
 static const char *const end_names[RIG_ENDS] = {"front", "back"};
 static const double pass_limit = 0.4;
@@ -14,6 +16,15 @@ static const double pass_limit = 0.4;
 static const double sensor_floor = 0.3;
 
 typedef struct { balance_Reading readings[READINGS]; } Spin;
+
+// The library keeps no count from one call to the next, so the station tracks its stock, and the
+// weights that are on the drum.
+static balance_Slot slots[SLOTS];
+static balance_Bin stock[BINS] = {{.grams = 5, .count = 40}, {.grams = 10, .count = 40}, {.grams = 20, .count = 40},
+                                  {.grams = 40, .count = 1}};
+static const balance_Job job = {.slots = {slots, SLOTS}, .stock = {stock, BINS}, .max_weights = MAX_WEIGHTS, .target = 0.3};
+static balance_Mounted mounted[MAX_WEIGHTS];
+static size_t mounted_count;
 
 static void give_up(const balance_Problem *problem) {
   balance_Text message = balance_Problem_message(problem);
@@ -73,8 +84,7 @@ static balance_Calibration calibrate(balance_ReadingSlice plain) {
   return learned.ok;
 }
 
-static balance_Suggestion choose_weights(const balance_Calibration *calibration, balance_ReadingSlice plain) {
-  balance_Slot slots[SLOTS];
+static void number_slots(void) {
   for (int at = 0; at < SLOTS; at++) {
     slots[at] = (balance_Slot){
       .end = at < SLOTS_PER_END ? balance_End_front : balance_End_back,
@@ -82,46 +92,106 @@ static balance_Suggestion choose_weights(const balance_Calibration *calibration,
       .is_allowed = at % 8 != 0,  // Three paddles are in the way.
     };
   }
-
-  balance_Bin stock[] = {{.grams = 5, .count = 40}, {.grams = 10, .count = 40}, {.grams = 20, .count = 40},
-                         {.grams = 40, .count = 1}};
-  balance_Job job = {.slots = {slots, SLOTS}, .stock = {stock, 4}, .max_weights = 6, .target = 0.3};
-  balance_SuggestionOrProblem suggested = balance_suggest(calibration, plain, &job);
-  if (suggested.kind != balance_SuggestionOrProblem_ok) give_up(&suggested.failed);
-  return suggested.ok;
 }
 
-int main(void) {
+// Names a slot for the operator, and adds mass to it, or takes it off if `grams` is negative.
+static void change_slot(const char *preposition, int slot, double grams) {
+  printf(" %s slot %2d (%s, %.0f degrees)", preposition, slot, end_names[slots[slot].end], slots[slot].angle);
+  rig_add_mass(slots[slot].end, slots[slot].angle, grams);
+}
+
+static void carry_out(balance_Step step) {
+  switch (step.kind) {
+    case balance_Step_take_off:
+      printf("Take %2.0f g", step.take_off.grams);
+      change_slot("out of", step.take_off.slot, -step.take_off.grams);
+      break;
+    case balance_Step_move:
+      printf("Move %2.0f g", step.move.grams);
+      change_slot("from", step.move.from, -step.move.grams);
+      change_slot("to", step.move.to, step.move.grams);
+      break;
+    case balance_Step_fit:
+      printf("Clip %2.0f g", step.fit.grams);
+      change_slot("into", step.fit.slot, step.fit.grams);
+      stock[step.fit.bin].count--;
+      break;
+  }
+  putchar('\n');
+}
+
+// Spins the drum again, and makes that its latest spin. Returns whether it passes.
+static bool check_spin(Spin *latest, balance_WobbleList predicted) {
+  Spin before = *latest;
+  *latest = spin();
+  bool passes = true;
+  puts("\n rpm  sensor  before  predicted  measured  uncertainty");
+  for (int at = 0; at < READINGS; at++) {
+    balance_Reading last = latest->readings[at];
+    printf("%4.0f  %-6s  %6.2f  %9.2f  %8.2f  %11.2f\n", before.readings[at].rpm, end_names[at % RIG_ENDS],
+           before.readings[at].wobble.strength, predicted.data[at].strength, last.wobble.strength, last.uncertainty);
+    if (last.wobble.strength + last.uncertainty > pass_limit) passes = false;
+  }
+  return passes;
+}
+
+// Fits weights to a bare drum. Returns whether it then passes.
+static bool fit_weights(const balance_Calibration *calibration, Spin *latest) {
+  balance_SuggestionOrProblem suggested = balance_suggest(calibration, (balance_ReadingSlice){latest->readings, READINGS}, &job);
+  if (suggested.kind != balance_SuggestionOrProblem_ok) give_up(&suggested.failed);
+
+  mounted_count = suggested.ok.placements.size;
+  for (size_t at = 0; at < mounted_count; at++) {
+    balance_Placement placement = suggested.ok.placements.data[at];
+    balance_Fit fit = {.slot = placement.slot, .bin = placement.bin, .grams = placement.weight.grams};
+    carry_out((balance_Step){.kind = balance_Step_fit, .fit = fit});
+    mounted[at] = (balance_Mounted){.slot = fit.slot, .grams = fit.grams, .is_fixed = false};
+  }
+
+  bool passes = check_spin(latest, suggested.ok.predicted);
+  balance_drop_Suggestion(&suggested.ok);
+  return passes;
+}
+
+// Reworks a drum that has failed. Returns whether it passes in the end.
+static bool rework(const balance_Calibration *calibration, Spin *latest) {
+  bool passes = false, has_steps = true;
+  for (int attempt = 1; attempt <= MAX_REWORKS && has_steps && !passes; attempt++) {
+    balance_ReworkOrProblem planned = balance_rework(calibration, (balance_ReadingSlice){latest->readings, READINGS}, &job,
+                                                     MAX_STEPS, (balance_MountedSlice){mounted, mounted_count});
+    if (planned.kind != balance_ReworkOrProblem_ok) give_up(&planned.failed);
+
+    has_steps = planned.ok.steps.size > 0;
+    if (has_steps) {
+      printf("\nRework %d:\n", attempt);
+      for (size_t at = 0; at < planned.ok.steps.size; at++) carry_out(planned.ok.steps.data[at]);
+      mounted_count = planned.ok.weights.size;
+      for (size_t at = 0; at < mounted_count; at++) mounted[at] = planned.ok.weights.data[at];
+      passes = check_spin(latest, planned.ok.predicted);
+    } else {
+      puts("\nNo rework would help.");
+    }
+    balance_drop_Rework(&planned.ok);
+  }
+  return passes;
+}
+
+int main(int argc, char **argv) {
+  number_slots();
   rig_load_drum(1);
   rig_add_mass(RIG_FRONT, 52, 63);
   rig_add_mass(RIG_BACK, 205, 41);
 
-  Spin before = spin();
-  balance_ReadingSlice plain = {before.readings, READINGS};
-  balance_Calibration calibration = calibrate(plain);
-  balance_Suggestion suggestion = choose_weights(&calibration, plain);
-
-  for (size_t at = 0; at < suggestion.placements.size; at++) {
-    balance_Placement placement = suggestion.placements.data[at];
-    balance_Weight weight = placement.weight;
-    printf("Clip %2.0f g into slot %2d (%s, %.0f degrees)\n", weight.grams, (int)placement.slot,
-           end_names[weight.end], weight.angle);
-    rig_add_mass(weight.end, weight.angle, weight.grams);
+  Spin latest = spin();
+  balance_Calibration calibration = calibrate((balance_ReadingSlice){latest.readings, READINGS});
+  if (argc > 1) {
+    rig_set_response(1 + atof(argv[1]) / 100);
+    latest = spin();
   }
 
-  Spin after = spin();
-  bool passes = true;
-  puts("\n rpm  sensor  before  predicted  measured  uncertainty");
-  for (int at = 0; at < READINGS; at++) {
-    balance_Reading last = after.readings[at];
-    printf("%4.0f  %-6s  %6.2f  %9.2f  %8.2f  %11.2f\n", before.readings[at].rpm, end_names[at % RIG_ENDS],
-           before.readings[at].wobble.strength, suggestion.predicted.data[at].strength,
-           last.wobble.strength, last.uncertainty);
-    if (last.wobble.strength + last.uncertainty > pass_limit) passes = false;
-  }
+  bool passes = fit_weights(&calibration, &latest) || rework(&calibration, &latest);
   puts(passes ? "\nThe drum passes." : "\nThe drum fails.");
 
-  balance_drop_Suggestion(&suggestion);
   balance_drop_Calibration(&calibration);
   return passes ? 0 : 1;
 }

@@ -114,6 +114,57 @@ static void test_one_calibration_balances_many_drums(const balance_Calibration *
   printf("48 slots, 6 sizes, 6 readings, 4 weights: %.3f s\n", elapsed / 20);
 }
 
+// Reworks a drum whose 20 g weights each have a flaw nearly opposite, and checks that it then runs as
+// predicted with just the weights that are listed. Returns the seconds that planning took.
+static double rework_drum(const balance_Calibration *calibration, int speeds, const balance_Job *job, size_t count) {
+  balance_Mounted on[MAX_SLOTS];
+  rig_load_drum(7);
+  for (size_t at = 0; at < count; at++) {
+    on[at] = (balance_Mounted){.slot = at * 7, .grams = 20, .is_fixed = false};
+    balance_Slot slot = job->slots.data[on[at].slot];
+    rig_add_mass(slot.end, slot.angle, 20);
+    rig_add_mass(slot.end, slot.angle + 180 + 5 * at, 22);
+  }
+  Spin before = spin(speeds);
+
+  double start = seconds();
+  balance_ReworkOrProblem planned = balance_rework(calibration, readings_of(&before), job, 4, (balance_MountedSlice){on, count});
+  double elapsed = seconds() - start;
+  EXPECT(planned.kind == balance_ReworkOrProblem_ok);
+  balance_Rework rework = planned.ok;
+  EXPECT(rework.steps.size == 4 && rework.overall_after < 0.1 * rework.overall_before);
+
+  for (size_t at = 0; at < count; at++) {
+    balance_Slot slot = job->slots.data[on[at].slot];
+    rig_add_mass(slot.end, slot.angle, -on[at].grams);
+  }
+
+  for (size_t at = 0; at < rework.weights.size; at++) {
+    balance_Slot slot = job->slots.data[rework.weights.data[at].slot];
+    rig_add_mass(slot.end, slot.angle, rework.weights.data[at].grams);
+  }
+
+  Spin after = spin(speeds);
+  for (size_t at = 0; at < after.count; at++) {
+    EXPECT(fabs(after.readings[at].wobble.strength - rework.predicted.data[at].strength) < 0.1);
+  }
+
+  balance_drop_Rework(&rework);
+  return elapsed;
+}
+
+static void test_rework(const balance_Calibration *calibration) {
+  balance_Job job = {.slots = rings(24), .stock = {stock, 6}, .max_weights = 10, .target = 0};
+  printf("48 slots, 6 sizes, 6 readings, 6 weights on, 4 steps: %.3f s\n", rework_drum(calibration, 3, &job, 6));
+
+  // A negative slot gets a refusal, and doesn't stop the call.
+  Spin latest = spin(3);
+  balance_Mounted on[] = {{.slot = 0, .grams = 10}, {.slot = -1, .grams = 10}};
+  balance_ReworkOrProblem refused = balance_rework(calibration, readings_of(&latest), &job, 4, (balance_MountedSlice){on, 2});
+  EXPECT(refused.kind == balance_ReworkOrProblem_failed && refused.failed.kind == balance_Problem_weight_in_unknown_slot);
+  EXPECT(refused.failed.weight_in_unknown_slot == 1);
+}
+
 static void test_ideal_correction(const balance_Calibration *calibration) {
   rig_load_drum(5);
   rig_add_mass(RIG_BACK, 30, 25);
@@ -197,6 +248,7 @@ static void test_large_job(void) {
   EXPECT(learned.kind == balance_CalibrationOrProblem_ok);
   balance_Job job = {.slots = rings(MAX_SLOTS / 2), .stock = {stock, 12}, .max_weights = 12, .target = 0};
   printf("144 slots, 12 sizes, 24 readings, 12 weights: %.3f s\n", balance_drum(&learned.ok, MAX_SPEEDS, 1, &job));
+  printf("The same, with 12 weights on and 4 steps: %.3f s\n", rework_drum(&learned.ok, MAX_SPEEDS, &job, 12));
   balance_drop_Calibration(&learned.ok);
 }
 
@@ -204,6 +256,7 @@ int main(void) {
   balance_CalibrationOrProblem learned = calibrate(3, 50);
   EXPECT(learned.kind == balance_CalibrationOrProblem_ok);
   test_one_calibration_balances_many_drums(&learned.ok);
+  test_rework(&learned.ok);
   test_ideal_correction(&learned.ok);
   test_bad_arguments(&learned.ok);
   balance_drop_Calibration(&learned.ok);

@@ -146,6 +146,20 @@ test "steps that cancel out aren't a gain, however quiet the drum is" {
   expect reworked([loose(10.0, 0), loose(10.0, 2)], latest, job, u32.max_value()).steps == []
 }
 
+test "a target that heavy steps only just meet beats a quieter plan that misses it" {
+  // A weight that's half a gram lighter takes the front to about 0.55. 5 g would silence the back.
+  weights = [loose(1e5, 1)]
+  blocked = [0, 2, 3]
+  latest = spin((0.6, 80.0 + F64(each(0..20))), (0.5, 0.0))
+  lighter = Bin { grams: 1e5 - 0.5, count: 1 }
+  replaced = reworked(weights, latest, Job { ..eight_slot_job(), stock: [lighter] }, 2, blocked)
+
+  stock = [lighter, Bin { grams: 5.0, count: 1 }]
+  job = Job { ..eight_slot_job(), stock, target: replaced.predicted[0].strength }
+  answer = reworked(weights, latest, job, 2, blocked)
+  expect answer.steps == [take_off(1e5, 1), fit(lighter.grams, 1, bin: 0)] and answer.meets_target
+}
+
 test "a step that helps only a little is still taken" {
   job = Job { ..no_stock(), target: 0.0 }
   answer = reworked([loose(1e-6, 0), loose(1e6, 4)], spin((10.0, 0.0)), job)

@@ -1,7 +1,7 @@
 # Balancing a washer drum
 A library for a test station that's written in C. It extracts the once-per-turn vibration from test
-spins, learns how trial weights affect it, and chooses stocked weights for the drum's free slots. The
-station keeps the motor and the sensors.
+spins, learns how trial weights affect it, and chooses stocked weights for the drum's free slots. If
+the drum then fails its check spin, it plans a rework. The station keeps the motor and the sensors.
 
 ## Build it, and run the demo
 ```sh
@@ -20,6 +20,31 @@ Clip 10 g into slot 12 (front, 180 degrees)
 
 The drum passes.
 ```
+`out/station 10` makes the drum respond 10% more strongly than it did in the calibration. It fails its
+check spin, and a rework saves it:
+```text
+Clip 20 g into slot 13 (front, 195 degrees)
+...
+ rpm  sensor  before  predicted  measured  uncertainty
+...
+1400  front     9.24       0.08      0.87         0.02
+1400  back      4.95       0.18      0.29         0.02
+
+Rework 1:
+Move 20 g from slot 13 (front, 195 degrees) to slot 11 (front, 165 degrees)
+Move 20 g from slot 14 (front, 210 degrees) to slot 15 (front, 225 degrees)
+Move  5 g from slot 47 (back, 345 degrees) to slot 44 (back, 300 degrees)
+
+ rpm  sensor  before  predicted  measured  uncertainty
+...
+1400  front     0.87       0.09      0.16         0.02
+1400  back      0.29       0.21      0.24         0.02
+
+The drum passes.
+```
+The station tries two reworks at most, of up to four steps each, and stops if there are no steps. It only
+passes a drum on a measured spin.
+
 Start your own station from [hosts/c/station.c](hosts/c/station.c). out/balance.h documents each type.
 
 ## The calls
@@ -32,12 +57,20 @@ Start your own station from [hosts/c/station.c](hosts/c/station.c). out/balance.
    save the three spins and learn again.
 3. `balance_suggest` takes a drum's plain spin and a *job*: the slots, the stock, the most weights to
    fit and a target strength. It returns the weights to fit, and the vibration that should remain.
+4. `balance_rework` takes a drum's latest spin, a job, the most steps to take, and the weights that were
+   on during that spin. It returns the steps, the weights that are then on, and the vibration that should
+   remain. A *step* takes a weight off, moves one to another slot, or fits one from stock.
 
 `balance_Calibration_predict` gives the vibration for weights of your own choice, and
 `balance_Calibration_ideal_correction` gives the least-squares answer, with no regard to slots or stock.
 
 Each of those returns `ok` or `failed`, and `balance_Problem_message` puts a failure into words. Free a
-calibration, a suggestion, a prediction or a message with its `balance_drop_` function.
+calibration, a suggestion, a rework, a prediction or a message with its `balance_drop_` function.
+
+**Carry out a rework's steps in order, and all of them.** A move may need the slot that an earlier step
+empties, and the drum may be worse until the last. Mark a weight `is_fixed` if it mustn't be touched. The
+job's `max_weights` counts all that are on at the end, fixed ones too. Before the next rework, take what
+you've fitted out of the job's stock, spin again, and pass in the `weights` that the last one returned.
 
 **Number the slots against the drum's rotation.** Angles are in degrees, and a slot at 90 passes a fixed
 point a quarter of a turn *after* the slot at 0. The library can't detect slots that are numbered the
@@ -86,6 +119,11 @@ for 144 slots and 24 readings about 5 s. Unless the target is met, the time grow
 even if the answer has fewer, and with no limit those take about 3 s and a minute. Measuring ten million
 samples takes under 0.2 s.
 
+A rework of four steps takes about 0.5 s with 6 weights on, 6 sizes, 48 slots and 6 readings, and about
+7 s with 12 on, 12 sizes, 144 slots and 24 readings. Unless the target is met, the time grows with the
+steps that you permit. The smaller one takes about 1 s for six, and 10 s for up to 10 weights with no
+limit on steps.
+
 ## What's proved
 - Every suggested weight is a stocked one, in an allowed slot. No slot gets two, no bin gives more than
   it holds, and there are no more weights than the job permits. A slot that's listed twice at the very
@@ -97,6 +135,20 @@ samples takes under 0.2 s.
   adopts it. That the overall figure is the root mean square is only tested.
 - A suggestion says that it meets the target just if every predicted strength, plus that reading's
   uncertainty in the plain spin, is within it. That the search finds such a plan is only tested.
+- A rework's steps can be carried out in the order that they're listed, and there are no more than you
+  permit. Each weight that's taken off or moved is there, isn't fixed and hasn't been handled. Each that's
+  moved or fitted goes into an allowed slot that's empty by then, and no bin gives more than it holds.
+  That they're grouped by kind, with take-offs and fits in slot order, is only tested.
+- A rework lists exactly the weights that its steps leave, in slot order. Every fixed weight is among
+  them, there are no more than the job permits, and they pass the next rework's checks for the same job.
+- A rework's prediction is the latest spin, with each weight's mass taken from the slot that it leaves
+  and added to the one that it enters, by the arithmetic of `predict`. It's never worse, and says whether
+  it meets the target, just as a suggestion does, but against the latest spin. The search checks the steps,
+  the count and "never worse" of each plan before it adopts it. That it picks the best is only tested.
+- With nothing on, and at least as many steps as the job permits weights, a rework fits just the
+  suggestion's weights, and has its prediction.
+- `rework` refuses just a spin or a job that `suggest` would, a weight with a bad slot or mass, two in one
+  slot, or too many. Which reason is given, which weight it names and the limits on mass are only tested.
 - Nothing is learned if two of the three spins have the same strengths and angles. Apart from bad
   input, `learn` refuses exactly the spins and trial weights that fail the similarity tests. Where
   those tests draw the line is only tested.
@@ -128,9 +180,12 @@ samples takes under 0.2 s.
 - How good the suggestions are. On small drums they equal a model that tries every plan. On large ones
   the search may miss the best plan, and so may miss a target that could be met. That's likelier if the
   uncertainties leave some readings far less room than others.
+- How good the reworks are. On 500 drums of up to 8 slots, 4 weights and 5 steps, they equal a model that
+  tries every plan. Larger ones may miss the best plan, a target that could be met, or a shorter way to it.
 - The C interface, from raw samples to a second spin, under the address sanitizer. The sample station
   refuses a last spin that's at the wrong speed, below its floor or at the end of its range, and fails a
-  drum whose strength is within the pass limit only without its uncertainty.
+  drum whose strength is within the pass limit only without its uncertainty. It saves drums in one rework
+  and in two, gives up after two or when there are no steps, and doesn't fit a weight that it has used up.
 
 [hosts/c/quality.c](hosts/c/quality.c) compares the search with every plan of up to 4 weights of 6 sizes
 in 48 slots, at a target of 0. The tests run 20 drums of each kind, and this is one run of 200. A gap is
@@ -142,6 +197,20 @@ the extra vibration that's left, as a share of what the drum began with. Larger 
 | A third of the slots blocked | 94% | 0.17% | 12% |
 | One reading nearly silent | 87% | 0.09% | 2.6% |
 | One reading at odds with the rest | 65% | 0.19% | 5.6% |
+
+With a weight on, a rework's search leaves out no plan that could win if the slots, times the number of
+loose weights and sizes together, come to at most 200 for three steps, 50 for four, or 16 for any number.
+For larger drums, [hosts/c/rework_quality.c](hosts/c/rework_quality.c) compares it with every plan of up
+to 4 steps, for 6 sizes in 48 slots, at a target of 0. Each drum has its suggestion of up to 6 weights on,
+and responds up to 10% differently from the calibration. The tests run 4 drums of each kind, and this is
+one run of 100. Here a gap is a share of the latest spin's vibration.
+
+| Drums | Most weights | Best plan found | Mean gap | Worst gap |
+|-|-:|-:|-:|-:|
+| Ordinary | 6 | 94% | 0.16% | 11% |
+| Ordinary | 10 | 88% | 0.17% | 3.6% |
+| A third of the slots blocked | 8 | 91% | 0.45% | 19% |
+| One reading at odds with the rest | 8 | 71% | 0.21% | 3.4% |
 
 ## What's checked at run time
 An `end` that's neither front nor back is caught at run time, and aborts the process, as running out of

@@ -12,7 +12,7 @@ pub data Bin { grams: F64, count: u32 }
 pub data Job {
   slots: [Slot],
   stock: [Bin],
-  // The most weights to fit, at both ends together.
+  // The most weights to fit, at both ends together. In a rework, it's the most that may be on.
   max_weights: u32,
   // A strength that's quiet enough. No more weights are added once every reading's strength plus
   // its uncertainty is within it. A strength may rise only if it stays within it, so with 0, none

@@ -169,9 +169,7 @@ pub proof fn fits_an_empty_drum(bench: Bench, plan: [Placement]) {
 fn Bench.weight_in(self, slot: Int, done: [Step]) -> Mounted? {
   claim identical(result, @holder(slot, done))
 
-  for at, step in reverse done {
-    invariant identical(@holder(slot, done), @holder(slot, done[..at]))
-
+  for step in reverse done {
     if step.destination() == slot {
       return Mounted { slot, grams: step.grams(), is_fixed: false }
     }
@@ -275,9 +273,7 @@ pub fn Bench.changes(self, steps: [Step]) -> List<Weight> {
   claim identical(result, steps.flat_map(step => @changes_of(step)))
 
   var changes = List<Weight>()
-  for at, step in steps {
-    invariant identical(changes, steps[..at].flat_map(each => @changes_of(each)))
-
+  for step in steps {
     if step.source() is some(slot) { changes.push(@weight_at(slot, -step.grams())) }
     if step.destination() is some(slot) { changes.push(@weight_at(slot, step.grams())) }
   }

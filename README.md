@@ -121,8 +121,8 @@ samples takes under 0.2 s.
 
 A rework of four steps takes about 0.5 s with 6 weights on, 6 sizes, 48 slots and 6 readings, and about
 7 s with 12 on, 12 sizes, 144 slots and 24 readings. Unless the target is met, the time grows with the
-steps that you permit. The smaller one takes about 1 s for six, and 10 s for up to 10 weights with no
-limit on steps.
+steps that you permit. The smaller one takes about 1 s for six steps, and up to 20 s with no limit on
+them, if the job permits 10 weights.
 
 ## What's proved
 - Every suggested weight is a stocked one, in an allowed slot. No slot gets two, no bin gives more than

@@ -1,7 +1,10 @@
 # Notes
 
 ## Open questions
-None.
+- Should `adjust` refuse a trial that's too like its plain spin? The ticket lists no such refusal, but
+  rule 5 calls for it, and the ratio would be noise. So it's refused, by the test that learning uses.
+- Should `adjust` refuse a trial that fits badly, as when a weight went on the wrong end? The ticket
+  sets no limit, so any ratio is given unless it's 0 to within rounding. The station has to judge it.
 
 ## Rules that must always hold
 1. I'm only told to fit weights that are in stock, and no more of them than there are.
@@ -9,7 +12,7 @@ None.
 3. The predicted vibration is that of the very weights that I'm told to fit.
 4. The predicted vibration is never worse than adding nothing, overall or in any one reading, except
    that a reading may rise while it stays within the target. With a target of 0, none may.
-5. Trial spins that are too similar to tell apart are refused.
+5. Trial spins that are too similar to tell apart are refused, in learning and in adjusting.
 6. The strength and angle are those of the once-per-turn wobble. A broken recording is refused: one
    with bad numbers, bad or uneven marks, or samples that show a stuck sensor or clipped peaks.
 7. Bad numbers from the station get a refusal, and never crash it.
@@ -22,6 +25,9 @@ None.
 11. A rework's steps leave exactly the weights that are listed, and no more than the job permits.
 12. A rework's prediction is that of those very steps. After the last of them it's never worse than the
     latest spin, in the sense of rule 4.
+13. A calibration that I adjust is unchanged, so the next drum can use it.
+14. An adjusted calibration's effects are the old one's, scaled and turned by the very ratio and angle
+    that I'm given.
 
 ## Other rules that a user would notice
 - A recording needs two whole turns, each at least three samples long. Samples outside the marks aren't
@@ -51,12 +57,19 @@ None.
 - Spins are too similar unless they differ by more than three times what noise, repeatability and a
   difference in speed could explain. The station sets its repeatability, which is 1% by default. One
   below 1e-12 counts as 1e-12.
-- There are exactly two trials. Their weights can be any mass at any angle, and needn't be stocked.
-- Trial weights are refused if both trials share them between the ends in nearly the same way, or if
-  one trial's nearly cancel out. Against a weight at one end, more than a tenth of the other trial's
+- Learning takes exactly two trials, and adjusting takes one. Their weights can be any mass at any angle,
+  and needn't be stocked.
+- Learning refuses trial weights if both trials share them between the ends in nearly the same way, or
+  if one trial's nearly cancel out. Against a weight at one end, more than a tenth of the other trial's
   mass has to act at the other end.
 - Trials are also refused if one's effect is nearly a multiple of the other's. The doubt about that is
   taken from the multiple that fits best, so for weak trials the margin of three can be as low as two.
+- An adjusted calibration keeps the speeds and both tolerances that were learned, whatever the speeds
+  of the spins that it was adjusted from.
+- `adjust` checks the plain spin, then the trial's readings, then each of its weights. Next it refuses a
+  trial with no weights, or whose weights cancel out to within rounding. Weights that only nearly cancel
+  are accepted, since a suggestion's may. Then it refuses a trial that's too like the plain spin, and
+  last one whose ratio is 0 to within rounding, since no weight would then have any effect.
 - All the slots and trial weights at one end are taken to be at the same radius.
 - Every reading counts equally in the overall figure. To make one count for more, scale its strength
   and its uncertainty in every spin.

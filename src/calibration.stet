@@ -2,7 +2,7 @@
 // speed the vibration is linear in the unbalance, so two trials say what any weights would do.
 
 import math
-import ./phasor { Phasor, project }
+import ./phasor { Phasor, difference, project }
 import ./problem { Problem, Spin, SpinItem }
 import ./similarity
 import ./weight { Unbalance, Weight }
@@ -191,6 +191,35 @@ export fn Calibration.ideal_correction(self, plain: [Reading]) -> Correction fai
   }
 }
 
+// A calibration for one drum. Each effect of a weight is `ratio` times as strong as in the
+// calibration that it came from, and has `angle` added to its own. That's from 0 up to 360.
+pub data Adjustment { calibration: Calibration, ratio: F64, angle: F64 }
+
+// Makes a new calibration for a drum that responds differently, from its plain spin and one trial,
+// such as a suggestion's weights and their check spin. The ratio and the angle are those that
+// predict the trial best, by least squares, with every reading counting equally.
+export fn Calibration.adjust(self, plain: [Reading], trial: Trial) -> Adjustment fails Problem {
+  @check_plain_spin(plain)
+  check_readings(:trial, trial.readings, @speeds(), @speed_tolerance)
+  check_trial_weights(:trial, trial.weights)
+
+  before = plain.map(reading => reading.wobble.phasor())
+  after = trial.readings.map(reading => reading.wobble.phasor())
+  factor = project(difference(after, before), @effects(trial.weights)).factor
+
+  // Converting `factor` rounds it, so the effects come from the figures that the station is given.
+  (ratio, angle) = (factor.length(), factor.degrees())
+  Adjustment { calibration: @times(Phasor.polar(ratio, angle)), ratio, angle }
+}
+
+fn Calibration.times(self, factor: Phasor) -> Calibration {
+  influences = @influences.map(each => {
+    Influence { rpm: each.rpm, front: each.front.times(factor), back: each.back.times(factor) }
+  })
+
+  Calibration { influences, speed_tolerance: @speed_tolerance }
+}
+
 pub spec fn Calibration.reading_count(self) -> Int { @influences.size }
 
 // The spin has a usable reading for each of the calibration's, at the same speed.
@@ -203,8 +232,10 @@ pub spec fn Calibration.accepts(self, plain: [Reading]) -> Bool {
 pub fn Calibration.check_plain_spin(self, plain: [Reading]) fails Problem {
   claim succeeds == @accepts(plain)
 
-  check_readings(:plain, plain, @influences.map(influence => influence.rpm), @speed_tolerance)
+  check_readings(:plain, plain, @speeds(), @speed_tolerance)
 }
+
+fn Calibration.speeds(self) -> List<F64> { @influences.map(influence => influence.rpm) }
 
 // Returns what the weights add to each reading.
 pub fn Calibration.effects(self, weights: [Weight]) -> List<Phasor> {

@@ -69,6 +69,17 @@ pub fn two_readings(at_front: F64, at_back: F64, front_uncertainty: F64 = 0.0) -
   ]
 }
 
+// The same, at any angles. Each pair is a strength and an angle.
+pub fn spin(
+  at_front: (F64, F64),
+  at_back: (F64, F64) = (0.0, 0.0),
+  rpm: F64 = 1000.0,
+) -> List<Reading> {
+  [at_front, at_back].map(((strength, angle)) => {
+    Reading { rpm, wobble: wobble(strength, angle), uncertainty: 0.0 }
+  })
+}
+
 // Each of those sensors feels only its own end, and reads 1 for 10 grams.
 pub fn two_reading_calibration() -> Calibration {
   Calibration.learn(

@@ -2,6 +2,7 @@ pub table Spin | title: Str {
   plain        | "the plain spin"
   first_trial  | "the first trial"
   second_trial | "the second trial"
+  trial        | "the trial"
 }
 
 // One of a spin's readings or weights.

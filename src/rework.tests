@@ -1,16 +1,9 @@
 import ./drums {
-  eight_slot_job, fit, fixed, loose, move, plenty, rings, seeded_drum, take_off,
+  eight_slot_job, fit, fixed, loose, move, plenty, rings, seeded_drum, spin, take_off,
   two_reading_calibration, wobble,
 }
 import ./job { Bin, Slot }
 import ./problem { SpinItem }
-
-// Each pair is a strength and an angle.
-fn spin(at_front: (F64, F64), at_back: (F64, F64) = (0.0, 0.0)) -> List<Reading> {
-  [at_front, at_back].map(((strength, angle)) => {
-    Reading { rpm: 1000.0, wobble: wobble(strength, angle), uncertainty: 0.0 }
-  })
-}
 
 // Reworks a drum on which a gram adds 0.1, at its own angle, to its own end's reading.
 fn reworked(

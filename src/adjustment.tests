@@ -1,0 +1,132 @@
+// Tests `Calibration.adjust`, and the calls that take the calibration that it makes.
+
+import ./calibration { Adjustment, Calibration, Trial }
+import ./drums {
+  are_alike, back, eight_slot_job, fit, front, loose, spin, take_off, two_reading_calibration,
+}
+import ./job { Bin, Job }
+import ./problem { SpinItem }
+import ./rework { rework }
+import ./weight { Weight }
+import ./wobble { Reading }
+
+fn silent(rpm: F64 = 1000.0) -> List<Reading> { spin((0.0, 0.0), rpm: rpm) }
+
+// Adjusts a calibration in which a gram adds 0.1, at its own angle, to its own end's reading.
+fn adjusted(plain: [Reading], weights: [Weight], readings: [Reading]) -> Adjustment {
+  two_reading_calibration().adjust(plain, Trial { weights, readings })
+}
+
+fn Adjustment.is_by(self, ratio: F64, angle: F64) -> Bool {
+  apart = (@angle - angle + 180.0).floor_mod(360.0) - 180.0
+  @ratio.is_near(ratio, 1e-9) and 0.0 <= @angle < 360.0 and apart.abs() < 1e-9
+}
+
+test "the new calibration has stronger effects, and the old one is as it was" {
+  (original, plain) = (two_reading_calibration(), spin((1.0, 0.0)))
+  trial = Trial { weights: [front(10.0, 180.0)], readings: spin((0.5, 180.0)) }
+  answer = original.adjust(plain, trial)
+  expect answer.is_by(1.5, 0.0)
+
+  weights = [back(10.0, 90.0)]
+  expect are_alike(answer.calibration.predict(plain, weights), spin((1.0, 0.0), (1.5, 90.0)))
+  expect are_alike(original.predict(plain, weights), spin((1.0, 0.0), (1.0, 90.0)))
+
+  ideal = answer.calibration.ideal_correction(plain)
+  expect ideal.front.grams.is_near(20.0 / 3.0, 1e-9) and ideal.front.angle.is_near(180.0, 1e-9)
+  expect ideal.back.grams.is_near(0.0, 1e-9)
+}
+
+test "both ends' effects are turned, and adjusting again from the same spins changes nothing" {
+  trial = Trial { weights: [front(10.0, 0.0)], readings: spin((2.0, 330.0)) }
+  answer = two_reading_calibration().adjust(silent(), trial)
+  expect answer.is_by(2.0, 330.0)
+
+  predicted = answer.calibration.predict(silent(), [back(5.0, 90.0)])
+  expect are_alike(predicted, spin((0.0, 0.0), (1.0, 60.0)))
+  expect answer.calibration.adjust(silent(), trial).is_by(1.0, 0.0)
+}
+
+test "readings that disagree count equally, whatever their uncertainties" {
+  weights = [front(10.0, 0.0), back(20.0, 0.0)]
+  var readings = spin((2.0, 0.0), (2.0, 0.0))
+  readings[0].uncertainty = each(0.0, 0.1)
+  answer = adjusted(silent(), weights, readings)
+  expect answer.is_by(1.2, 0.0)
+  expect are_alike(answer.calibration.predict(silent(), weights), spin((1.2, 0.0), (2.4, 0.0)))
+}
+
+test "a change that no ratio could explain is left out" {
+  weights = [front(10.0, 0.0)]
+  answer = adjusted(silent(), weights, spin((0.8, 0.0), (0.3, 90.0)))
+  expect answer.is_by(0.8, 0.0)
+  expect are_alike(answer.calibration.predict(silent(), weights), spin((0.8, 0.0)))
+}
+
+test "a rework allows for how the drum responds" {
+  latest = spin((1.0, 180.0))
+  answer = adjusted(spin((1.0, 0.0)), [front(10.0, 180.0)], latest)
+  expect answer.is_by(2.0, 0.0)
+
+  job = Job { ..eight_slot_job(), stock: [Bin { grams: 5.0, count: 1 }] }
+  on = [loose(10.0, 2)]
+  expect rework(two_reading_calibration(), latest, job, 3, on).steps == [take_off(10.0, 2)]
+
+  planned = rework(answer.calibration, latest, job, 3, on)
+  expect planned.steps == [fit(5.0, 0, bin: 0)] and are_alike(planned.predicted, silent())
+}
+
+test "the new calibration keeps the old one's speeds" {
+  answer = adjusted(silent(1015.0), [front(10.0, 0.0)], spin((2.0, 330.0), rpm: 1015.0))
+  expect answer.is_by(2.0, 330.0)
+  _ = answer.calibration.predict(silent(985.0), [])
+  expect answer.calibration.predict(silent(1030.0), []) fails :wrong_speed(_)
+}
+
+test "the trial is held to the calibration's speeds, and not the plain spin's" {
+  (plain, weights) = (silent(1015.0), [front(10.0, 0.0)])
+  expect adjusted(plain, weights, spin((2.0, 330.0), rpm: 985.0)).is_by(2.0, 330.0)
+  expect adjusted(plain, weights, spin((2.0, 330.0), rpm: 1030.0)) fails :wrong_speed(_)
+}
+
+test "a bad weight is refused" {
+  bad = each(front(0.0, 0.0), front(2e6, 0.0), back(F64.nan(), 0.0), back(5.0, F64.infinity()))
+  readings = spin((2.0, 330.0))
+  expect adjusted(silent(), [bad], readings) fails :bad_trial_weight(SpinItem {
+    spin: :trial,
+    index: 0,
+  })
+
+  expect adjusted(silent(), [back(5.0, 0.0), bad], readings) fails :bad_trial_weight(SpinItem {
+    spin: :trial,
+    index: 1,
+  })
+}
+
+test "a bad trial spin is refused, before its weights" {
+  weights = [front(each(10.0, 0.0), 0.0)]
+  expect adjusted(silent(), weights, spin((2.0, 330.0), rpm: 1030.0)) fails :wrong_speed(SpinItem {
+    spin: :trial,
+    index: 0,
+  })
+
+  three = spin((2.0, 330.0)) + silent()[..1]
+  expect adjusted(silent(), weights, three) fails :wrong_reading_count(:trial)
+
+  broken = spin((2.0, 330.0), (F64.nan(), 0.0))
+  expect adjusted(silent(), weights, broken) fails :bad_reading(SpinItem { spin: :trial, index: 1 })
+}
+
+test "a bad plain spin is refused, before the trial" {
+  (weights, readings) = ([front(each(10.0, 0.0), 0.0)], spin((2.0, 330.0))[..each(2, 1)])
+  expect adjusted(silent(1030.0), weights, readings) fails :wrong_speed(SpinItem {
+    spin: :plain,
+    index: 0,
+  })
+
+  expect adjusted([], weights, readings) fails :wrong_reading_count(:plain)
+  expect adjusted(spin((-1.0, 0.0)), weights, readings) fails :bad_reading(SpinItem {
+    spin: :plain,
+    index: 0,
+  })
+}

@@ -1,6 +1,6 @@
 // Tests `Calibration.adjust`, and the calls that take the calibration that it makes.
 
-import ./calibration { Adjustment, Calibration, Trial }
+import ./calibration { Adjustment, Calibration, Tolerances, Trial }
 import ./drums {
   are_alike, back, eight_slot_job, fit, front, loose, spin, take_off, two_reading_calibration,
 }
@@ -129,4 +129,77 @@ test "a bad plain spin is refused, before the trial" {
     spin: :plain,
     index: 0,
   })
+}
+
+test "a trial with no weights, or whose weights cancel out, is refused" {
+  angle = each(0.0, 7.2, 90.0)
+  weights = each(
+    List<Weight>(),
+    [front(10.0, angle), front(10.0, angle + 180.0)],
+    [back(1e6, angle), back(1e6, angle + 120.0), back(1e6, angle + 240.0)],
+  )
+
+  readings = each(silent(), spin((1.0, 30.0), (1.0, 0.0)))
+  expect adjusted(silent(), weights, readings) fails :trial_weights_cancel
+}
+
+test "weights that nearly cancel out will do, as a suggestion's may" {
+  left = each(1.0, 1e-3)
+  weights = [front(50.0, 0.0), front(50.0 - left, 180.0)]
+  answer = adjusted(silent(), weights, spin((0.2 * left, 40.0)))
+  expect answer.is_by(2.0, 40.0)
+}
+
+test "a spin that's repeated is refused, and so is a dead sensor" {
+  plain = each(spin((1.0, 20.0), (2.0, 300.0)), silent())
+  expect adjusted(plain, [front(10.0, 0.0)], plain) fails :trial_too_weak(:trial)
+}
+
+test "a trial has to differ from the plain spin by three times the noise in both" {
+  var plain = silent(), readings = spin((9.01, 0.0))
+  (plain[0].uncertainty, readings[0].uncertainty) = (1.0, 1.91)  // Repeatability adds 0.09.
+  expect adjusted(plain, [front(10.0, 0.0)], readings).is_by(9.01, 0.0)
+  readings[0].wobble.strength = 8.99
+  expect adjusted(plain, [front(10.0, 0.0)], readings) fails :trial_too_weak(:trial)
+}
+
+test "a faster spin doesn't pass for the effect of a weight that fell off" {
+  (plain, weights) = (spin((10.0, 0.0), rpm: 985.0), [front(10.0, 0.0)])
+  expect adjusted(plain, weights, spin((10.7, 0.0), rpm: 985.0)).is_by(0.7, 0.0)
+  expect adjusted(plain, weights, spin((10.7, 0.0), rpm: 1019.0)) fails :trial_too_weak(:trial)
+}
+
+test "the tolerances that were learned last through any number of adjustments" {
+  weights = [front(10.0, 0.0)]
+  var current = Calibration.learn(
+    silent(),
+    Trial { weights, readings: spin((1.0, 0.0)) },
+    Trial { weights: [back(10.0, 0.0)], readings: spin((0.0, 0.0), (1.0, 0.0)) },
+    Tolerances { speed: 0.05, repeatability: 0.1 },
+  )
+
+  // With each spin in doubt by 10%, a reading of 7 has to rise to over 13.
+  plain = spin((7.0, 0.0), rpm: 1049.0)
+  weak = Trial { weights, readings: spin((12.99, 0.0), rpm: 1049.0) }
+  strong = Trial { weights, readings: spin((13.01, 0.0), rpm: 1049.0) }
+  for _ in 0..3 {
+    expect current.adjust(plain, weak) fails :trial_too_weak(:trial)
+    expect current.adjust(silent(1051.0), strong) fails :wrong_speed(_)
+    current = current.adjust(plain, strong).calibration
+  }
+}
+
+test "a trial that would give a ratio of 0 is refused" {
+  (plain, angle) = (each(0.0, 0.3), each(0.0, 77.0))
+  wrong_end = spin((plain, angle), (1.0, 0.0))
+  expect adjusted(spin((plain, angle)), [front(10.0, 0.0)], wrong_end) fails :trial_does_not_fit
+
+  // One reading calls for a ratio of 1 at this angle, and the other for the opposite.
+  (weights, opposed) =
+    ([front(10.0, 0.0), back(10.0, 0.0)], spin((1.0, angle), (1.0, angle + 180.0)))
+  expect adjusted(silent(), weights, opposed) fails :trial_does_not_fit
+}
+
+test "a trial that fits badly still gets its ratio" {
+  expect adjusted(silent(), [front(10.0, 0.0)], spin((1e-6, 50.0), (1.0, 0.0))).is_by(1e-6, 50.0)
 }

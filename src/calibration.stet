@@ -2,7 +2,7 @@
 // speed the vibration is linear in the unbalance, so two trials say what any weights would do.
 
 import math
-import ./phasor { Phasor, difference, project }
+import ./phasor { Phasor, difference, norm, project }
 import ./problem { Problem, Spin, SpinItem }
 import ./similarity
 import ./weight { Unbalance, Weight }
@@ -26,7 +26,7 @@ export fn default_tolerances() -> Tolerances { Tolerances {} }
 type Influence { rpm: F64, front: Phasor, back: Phasor }
 
 // How weights affect one model of drum on one rig. It can be used for any number of those drums.
-pub type Calibration { influences: List<Influence>, speed_tolerance: F64 }
+pub type Calibration { influences: List<Influence>, tolerances: Tolerances }
 
 // The spin has a usable reading for each of the plain spin's, at the same speed.
 spec fn matches(readings: [Reading], plain: [Reading], tolerance: F64) -> Bool {
@@ -108,7 +108,7 @@ export fn Calibration.learn(
     }
   })
 
-  Calibration { influences, speed_tolerance: tolerances.speed }
+  Calibration { influences, tolerances }
 }
 
 fn check_readings(spin: Spin, readings: [Reading], speeds: [F64], tolerance: F64) fails Problem {
@@ -200,16 +200,37 @@ pub data Adjustment { calibration: Calibration, ratio: F64, angle: F64 }
 // predict the trial best, by least squares, with every reading counting equally.
 export fn Calibration.adjust(self, plain: [Reading], trial: Trial) -> Adjustment fails Problem {
   @check_plain_spin(plain)
-  check_readings(:trial, trial.readings, @speeds(), @speed_tolerance)
+  check_readings(:trial, trial.readings, @speeds(), @tolerances.speed)
   check_trial_weights(:trial, trial.weights)
+  if not @has_effect(trial.weights) { fail :trial_weights_cancel }
+  if not similarity.differs_from_plain(trial.readings, plain, @tolerances.repeatability) {
+    fail :trial_too_weak(:trial)
+  }
 
-  before = plain.map(reading => reading.wobble.phasor())
-  after = trial.readings.map(reading => reading.wobble.phasor())
-  factor = project(difference(after, before), @effects(trial.weights)).factor
+  factor = @best_factor(plain, trial) else fail :trial_does_not_fit
 
   // Converting `factor` rounds it, so the effects come from the figures that the station is given.
   (ratio, angle) = (factor.length(), factor.degrees())
   Adjustment { calibration: @times(Phasor.polar(ratio, angle)), ratio, angle }
+}
+
+// Weights that cancel out leave a rounding error, and a ratio to that would mean nothing.
+fn Calibration.has_effect(self, weights: [Weight]) -> Bool {
+  separately = math.sum_of(weights, weight => norm(@effects([weight])))
+  norm(@effects(weights)) > similarity.rounding * separately
+}
+
+// Returns the multiple of the weights' effects that's closest to the change that they made. It's
+// none if that's 0 to within rounding, since no drum could then be corrected.
+fn Calibration.best_factor(self, plain: [Reading], trial: Trial) -> Phasor? {
+  require plain.size == @influences.size, trial.readings.size == @influences.size
+
+  before = plain.map(reading => reading.wobble.phasor())
+  after = trial.readings.map(reading => reading.wobble.phasor())
+  effects = @effects(trial.weights)
+  factor = project(difference(after, before), effects).factor
+  explained = factor.length() * norm(effects)
+  if explained > similarity.rounding * (norm(before) + norm(after)) { factor } else { none }
 }
 
 fn Calibration.times(self, factor: Phasor) -> Calibration {
@@ -217,7 +238,7 @@ fn Calibration.times(self, factor: Phasor) -> Calibration {
     Influence { rpm: each.rpm, front: each.front.times(factor), back: each.back.times(factor) }
   })
 
-  Calibration { influences, speed_tolerance: @speed_tolerance }
+  Calibration { influences, tolerances: @tolerances }
 }
 
 pub spec fn Calibration.reading_count(self) -> Int { @influences.size }
@@ -225,14 +246,14 @@ pub spec fn Calibration.reading_count(self) -> Int { @influences.size }
 // The spin has a usable reading for each of the calibration's, at the same speed.
 pub spec fn Calibration.accepts(self, plain: [Reading]) -> Bool {
   plain.size == @influences.size and every at, influence in @influences {
-    plain[at].is_in_range() and is_at_speed(plain[at], influence.rpm, @speed_tolerance)
+    plain[at].is_in_range() and is_at_speed(plain[at], influence.rpm, @tolerances.speed)
   }
 }
 
 pub fn Calibration.check_plain_spin(self, plain: [Reading]) fails Problem {
   claim succeeds == @accepts(plain)
 
-  check_readings(:plain, plain, @speeds(), @speed_tolerance)
+  check_readings(:plain, plain, @speeds(), @tolerances.speed)
 }
 
 fn Calibration.speeds(self) -> List<F64> { @influences.map(influence => influence.rpm) }

@@ -39,6 +39,8 @@ pub type Problem =
   | weight_in_full_slot(Int)
   | bad_weight_mass(Int)
   | too_many_weights
+  | trial_weights_cancel
+  | trial_does_not_fit
 
 // Returns a sentence for the station's operator or its log.
 export fn Problem.message(self) -> Text {
@@ -72,5 +74,7 @@ export fn Problem.message(self) -> Text {
     :weight_in_full_slot(at) => "weight {at} is in the same slot as an earlier one"
     :bad_weight_mass(at) => "the mass of weight {at} is out of range"
     :too_many_weights => "the drum has more weights on than the job permits"
+    :trial_weights_cancel => "the trial has no weights, or they cancel out"
+    :trial_does_not_fit => "the trial shows none of its weights' effect: check where they are"
   }
 }

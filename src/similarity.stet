@@ -1,4 +1,4 @@
-// Decides whether a plain spin and two trials differ by enough to learn from.
+// Decides whether a plain spin and its trials differ by enough to learn from.
 
 import math
 import ./phasor { Phasor, difference, norm, project }
@@ -13,7 +13,7 @@ const min_doubt = 1e-30
 
 // However well the rig repeats, a reading is in doubt by this fraction. Otherwise the rounding in
 // these sums could pass for a difference.
-const rounding = 1e-12
+pub const rounding = 1e-12
 
 // A spin's readings, and how far from the truth they may be, taken together.
 type Estimate { wobbles: List<Phasor>, doubt: F64 }
@@ -62,6 +62,13 @@ pub fn check_distinct(plain: [Reading], first: [Reading], second: [Reading], rep
   if not (differ(one, two) and shows_more(base, one, two) and shows_more(base, two, one)) {
     fail :trials_too_similar
   }
+}
+
+// Tests a lone trial as `check_distinct` does each of two.
+pub fn differs_from_plain(trial: [Reading], plain: [Reading], repeatability: F64) -> Bool {
+  require trial.size == plain.size
+
+  differ(estimate(trial, plain, repeatability), estimate(plain, plain, repeatability))
 }
 
 fn estimate(readings: [Reading], plain: [Reading], repeatability: F64) -> Estimate {

@@ -1,14 +1,17 @@
 // Tests `Calibration.adjust`, and the calls that take the calibration that it makes.
 
+import random
 import ./calibration { Adjustment, Calibration, Tolerances, Trial }
 import ./drums {
-  are_alike, back, eight_slot_job, fit, front, loose, spin, take_off, two_reading_calibration,
+  Drum, Response, are_alike, back, eight_slot_job, fit, front, loose, random_drum, spin, take_off,
+  two_reading_calibration,
 }
 import ./job { Bin, Job }
 import ./problem { SpinItem }
 import ./rework { rework }
+import ./suggestion { suggest }
 import ./weight { Weight }
-import ./wobble { Reading }
+import ./wobble { Reading, Wobble }
 
 fn silent(rpm: F64 = 1000.0) -> List<Reading> { spin((0.0, 0.0), rpm: rpm) }
 
@@ -202,4 +205,116 @@ test "a trial that would give a ratio of 0 is refused" {
 
 test "a trial that fits badly still gets its ratio" {
   expect adjusted(silent(), [front(10.0, 0.0)], spin((1e-6, 50.0), (1.0, 0.0))).is_by(1e-6, 50.0)
+}
+
+// Returns a drum whose every response is scaled and turned. Its flaws make up for that, so its
+// plain spin is the same.
+fn differing(drum: Drum, ratio: F64, angle: F64) -> Drum {
+  responses = drum.responses.map(each => {
+    Response {
+      ..each,
+      front: changed(each.front, ratio, angle),
+      back: changed(each.back, ratio, angle),
+    }
+  })
+
+  flaws =
+    drum.flaws.map(flaw => Weight { ..flaw, grams: flaw.grams / ratio, angle: flaw.angle - angle })
+  Drum { responses, flaws }
+}
+
+fn changed(unit: Wobble, ratio: F64, angle: F64) -> Wobble {
+  Wobble { strength: ratio * unit.strength, angle: unit.angle + angle }
+}
+
+fn random_weights(edit rng: random.Rng) -> List<Weight> {
+  List.filled_by(1 + rng.below(4), _ => {
+    (grams, angle) = (30.0 + 30.0 * rng.float(), 360.0 * rng.float())
+    if rng.below(2) == 0 { front(grams, angle) } else { back(grams, angle) }
+  })
+}
+
+test "it finds how a drum differs, and then predicts it for any weights" {
+  var rng = random.new(each(0..100))
+  usual = random_drum(edit rng)
+  (ratio, angle) = (F64.pow(10.0, 2.0 * rng.float() - 1.0), 360.0 * rng.float())
+  drum = differing(usual, ratio, angle)
+  weights = [front(40.0, 360.0 * rng.float()), back(25.0, 360.0 * rng.float())]
+  answer = usual.calibration().adjust(drum.spin(), Trial { weights, readings: drum.spin(weights) })
+  expect answer.is_by(ratio, angle)
+
+  others = random_weights(edit rng)
+  expect are_alike(answer.calibration.predict(drum.spin(), others), drum.spin(others))
+}
+
+// Returns the sum of the squared distances between two spins' readings, by the law of cosines.
+fn misfit(one: [Reading], other: [Reading]) -> F64 {
+  var total = 0.0
+  for at, reading in one {
+    (a, b) = (reading.wobble, other[at].wobble)
+    cosine = (a.angle - b.angle).to_radians().cos()
+    total += a.strength.powi(2) + b.strength.powi(2) - 2.0 * a.strength * b.strength * cosine
+  }
+
+  total
+}
+
+test "when no pair fits exactly, it gives the closest, and scales and turns by that very pair" {
+  var rng = random.new(each(0..100))
+  usual = random_drum(edit rng)
+  weights = random_weights(edit rng)
+
+  // The trial's readings are another model's, so they have nothing to do with the calibration.
+  var readings = random_drum(edit rng).spin(weights)
+  for edit reading in readings { reading.uncertainty = 0.1 * rng.float() }
+  plain = usual.spin()
+  answer = usual.calibration().adjust(plain, Trial { weights, readings })
+
+  least = misfit(differing(usual, answer.ratio, answer.angle).spin(weights), readings)
+  for (scale, turn) in [(1.001, 0.0), (0.999, 0.0), (1.0, 0.1), (1.0, -0.1)] {
+    nearby = differing(usual, answer.ratio * scale, answer.angle + turn)
+    expect least < misfit(nearby.spin(weights), readings)
+  }
+
+  others = random_weights(edit rng)
+  expected = differing(usual, answer.ratio, answer.angle).spin(others)
+  expect are_alike(answer.calibration.predict(plain, others), expected)
+}
+
+test "whatever is adjusted at the ends of the ranges, however often, gives finite answers" {
+  (at_front, at_back) = (each(1e-29, 1e30), each(1e-29, 1e30))
+  var current = Calibration.learn(
+    silent(),
+    Trial { weights: [front(each(1e-6, 1e6), 0.0)], readings: spin((at_front, 0.0)) },
+    Trial { weights: [back(each(1e-6, 1e6), 0.0)], readings: spin((0.0, 0.0), (at_back, 0.0)) },
+    Tolerances {},
+  )
+
+  // These two trials push the effects as high and as low as they can go.
+  high = Trial {
+    weights: [front(1e-6, 0.0), front(1.00000000001e-6, 180.0)],
+    readings: spin((1e30, 10.0)),
+  }
+
+  low = Trial { weights: [back(1e6, 0.0)], readings: spin((1e-29, 0.0), (1e-40, 10.0)) }
+  order = each([high, high], [low, low], [high, low])
+  for round in 0..20 {
+    answer = current.adjust(silent(), order[round % 2])
+    expect 0.0 < answer.ratio < F64.infinity() and 0.0 <= answer.angle < 360.0
+    current = answer.calibration
+    for strength in [0.0, 1e-300, 1e30] {
+      plain = spin((strength, 0.0), (strength, 45.0))
+      ideal = current.ideal_correction(plain)
+      expect [ideal.front, ideal.back].all(
+        each => each.grams.is_finite() and each.angle.is_finite()
+      )
+      predicted = current.predict(plain, [front(1e6, 0.0), back(1e6, 0.0)])
+      expect predicted.all(each => each.strength.is_finite() and each.angle.is_finite())
+    }
+  }
+
+  plain = spin((1e30, 0.0), (1.0, 45.0))
+  expect suggest(current, plain, eight_slot_job()).overall_after.is_finite()
+  expect rework(current, plain, eight_slot_job(), 3, [loose(1e6, 0), loose(1e6, 4)]).overall_after
+    .is_finite()
 }

@@ -165,6 +165,113 @@ static void test_rework(const balance_Calibration *calibration) {
   EXPECT(refused.failed.weight_in_unknown_slot == 1);
 }
 
+// Adds mass to a slot of a drum that responds `turn` degrees later than the calibration's did.
+static void add_to_slot(const balance_Job *job, int64_t slot, double grams, double turn) {
+  rig_add_mass(job->slots.data[slot].end, job->slots.data[slot].angle + turn, grams);
+}
+
+static bool passes(const Spin *spin, double limit) {
+  for (size_t at = 0; at < spin->count; at++) {
+    if (spin->readings[at].wobble.strength + spin->readings[at].uncertainty > limit) return false;
+  }
+  return true;
+}
+
+// Reworks the drum, spins it, and then puts its weights back as they were.
+static Spin try_rework(const balance_Calibration *calibration, const Spin *latest, const balance_Job *job,
+                       balance_MountedSlice on, double turn) {
+  balance_ReworkOrProblem planned = balance_rework(calibration, readings_of(latest), job, 4, on);
+  EXPECT(planned.kind == balance_ReworkOrProblem_ok);
+  balance_MountedList left = planned.ok.weights;
+  for (size_t at = 0; at < on.size; at++) add_to_slot(job, on.data[at].slot, -on.data[at].grams, turn);
+  for (size_t at = 0; at < left.size; at++) add_to_slot(job, left.data[at].slot, left.data[at].grams, turn);
+  Spin after = spin(3);
+  for (size_t at = 0; at < left.size; at++) add_to_slot(job, left.data[at].slot, -left.data[at].grams, turn);
+  for (size_t at = 0; at < on.size; at++) add_to_slot(job, on.data[at].slot, on.data[at].grams, turn);
+  balance_drop_Rework(&planned.ok);
+  return after;
+}
+
+// The drum fails its check spin. One rework saves it, but only with the adjusted calibration.
+static void save_drum(const balance_Calibration *calibration, double ratio, double turn) {
+  enum { MAX_WEIGHTS = 6 };
+  const double pass_limit = 0.4;
+  balance_Job job = {.slots = rings(24), .stock = {stock, 6}, .max_weights = MAX_WEIGHTS, .target = 0.3};
+  rig_load_drum(3);
+  rig_set_response(ratio);
+  rig_add_mass(RIG_FRONT, 52, 63);
+  rig_add_mass(RIG_BACK, 205, 41);
+  Spin plain = spin(3);
+
+  balance_SuggestionOrProblem suggested = balance_suggest(calibration, readings_of(&plain), &job);
+  EXPECT(suggested.kind == balance_SuggestionOrProblem_ok);
+  size_t count = suggested.ok.placements.size;
+  balance_Weight weights[MAX_WEIGHTS];
+  balance_Mounted on[MAX_WEIGHTS];
+  for (size_t at = 0; at < count; at++) {
+    balance_Placement placement = suggested.ok.placements.data[at];
+    weights[at] = placement.weight;
+    on[at] = (balance_Mounted){.slot = placement.slot, .grams = placement.weight.grams, .is_fixed = false};
+    add_to_slot(&job, placement.slot, placement.weight.grams, turn);
+  }
+
+  Spin check = spin(3);
+  EXPECT(!passes(&check, pass_limit));
+  balance_Trial trial = {.weights = {weights, count}, .readings = readings_of(&check)};
+  balance_AdjustmentOrProblem adjusted = balance_Calibration_adjust(calibration, readings_of(&plain), &trial);
+  EXPECT(adjusted.kind == balance_AdjustmentOrProblem_ok);
+  EXPECT(fabs(adjusted.ok.ratio - ratio) < 0.01 && fabs(adjusted.ok.angle - turn) < 0.5);
+
+  Spin with_new = try_rework(&adjusted.ok.calibration, &check, &job, (balance_MountedSlice){on, count}, turn);
+  balance_drop_Adjustment(&adjusted.ok);
+  Spin with_old = try_rework(calibration, &check, &job, (balance_MountedSlice){on, count}, turn);
+  EXPECT(passes(&with_new, pass_limit) && !passes(&with_old, pass_limit));
+
+  // The old calibration still predicts what it did, to the last bit.
+  balance_WobbleListOrProblem predicted = balance_Calibration_predict(calibration, readings_of(&plain), trial.weights);
+  EXPECT(predicted.kind == balance_WobbleListOrProblem_ok);
+  EXPECT(memcmp(predicted.ok.data, suggested.ok.predicted.data, plain.count * sizeof(balance_Wobble)) == 0);
+  balance_drop_WobbleList(&predicted.ok);
+  balance_drop_Suggestion(&suggested.ok);
+}
+
+static void test_adjustment_saves_drums(const balance_Calibration *calibration) {
+  save_drum(calibration, 1.3, 5);
+  save_drum(calibration, 0.7, 350);
+  save_drum(calibration, 1.0, 20);
+}
+
+// Adjusts from a trial that claims 40 g, while `real_grams` are really on the drum.
+static balance_AdjustmentOrProblem adjust(const balance_Calibration *calibration, double real_grams) {
+  rig_load_drum(4);
+  rig_add_mass(RIG_FRONT, 100, 30);
+  Spin plain = spin(3);
+  rig_add_mass(RIG_BACK, 45, real_grams);
+  Spin loaded = spin(3);
+  balance_Weight weight = {.end = balance_End_back, .angle = 45, .grams = 40};
+  balance_Trial trial = {.weights = {&weight, 1}, .readings = readings_of(&loaded)};
+  return balance_Calibration_adjust(calibration, readings_of(&plain), &trial);
+}
+
+static void test_adjustment_outlives_its_source(void) {
+  balance_CalibrationOrProblem learned = calibrate(3, 50);
+  EXPECT(learned.kind == balance_CalibrationOrProblem_ok);
+  balance_AdjustmentOrProblem first = adjust(&learned.ok, 60);
+  EXPECT(first.kind == balance_AdjustmentOrProblem_ok && fabs(first.ok.ratio - 1.5) < 0.01);
+  balance_drop_Calibration(&learned.ok);
+
+  balance_AdjustmentOrProblem second = adjust(&first.ok.calibration, 30);
+  EXPECT(second.kind == balance_AdjustmentOrProblem_ok && fabs(second.ok.ratio - 0.5) < 0.01);
+  balance_drop_Adjustment(&first.ok);
+  balance_drop_Adjustment(&second.ok);
+}
+
+static void test_adjusting_without_the_weight(const balance_Calibration *calibration) {
+  balance_AdjustmentOrProblem refused = adjust(calibration, 0);
+  EXPECT(refused.kind == balance_AdjustmentOrProblem_failed && refused.failed.kind == balance_Problem_trial_too_weak);
+  EXPECT(refused.failed.trial_too_weak == balance_Spin_trial);
+}
+
 static void test_ideal_correction(const balance_Calibration *calibration) {
   rig_load_drum(5);
   rig_add_mass(RIG_BACK, 30, 25);
@@ -243,12 +350,31 @@ static void test_long_recording(void) {
   EXPECT(limited.failed.below_floor == MARKS - 2);
 }
 
+// A million weights, which come to 40 g, are claimed where there are really 50 g.
+static void test_large_trial(const balance_Calibration *calibration) {
+  enum { WEIGHTS = 1000000 };
+  static balance_Weight weights[WEIGHTS];
+  for (int at = 0; at < WEIGHTS; at++) weights[at] = (balance_Weight){.end = balance_End_back, .angle = 45, .grams = 40.0 / WEIGHTS};
+  rig_load_drum(4);
+  Spin plain = spin(MAX_SPEEDS);
+  rig_add_mass(RIG_BACK, 45, 50);
+  Spin loaded = spin(MAX_SPEEDS);
+
+  double start = seconds();
+  balance_Trial trial = {.weights = {weights, WEIGHTS}, .readings = readings_of(&loaded)};
+  balance_AdjustmentOrProblem adjusted = balance_Calibration_adjust(calibration, readings_of(&plain), &trial);
+  printf("Adjusting, with 24 readings and %d weights: %.3f s\n", WEIGHTS, seconds() - start);
+  EXPECT(adjusted.kind == balance_AdjustmentOrProblem_ok && fabs(adjusted.ok.ratio - 1.25) < 0.01);
+  balance_drop_Adjustment(&adjusted.ok);
+}
+
 static void test_large_job(void) {
   balance_CalibrationOrProblem learned = calibrate(MAX_SPEEDS, 50);
   EXPECT(learned.kind == balance_CalibrationOrProblem_ok);
   balance_Job job = {.slots = rings(MAX_SLOTS / 2), .stock = {stock, 12}, .max_weights = 12, .target = 0};
   printf("144 slots, 12 sizes, 24 readings, 12 weights: %.3f s\n", balance_drum(&learned.ok, MAX_SPEEDS, 1, &job));
   printf("The same, with 12 weights on and 4 steps: %.3f s\n", rework_drum(&learned.ok, MAX_SPEEDS, &job, 12));
+  test_large_trial(&learned.ok);
   balance_drop_Calibration(&learned.ok);
 }
 
@@ -257,10 +383,13 @@ int main(void) {
   EXPECT(learned.kind == balance_CalibrationOrProblem_ok);
   test_one_calibration_balances_many_drums(&learned.ok);
   test_rework(&learned.ok);
+  test_adjustment_saves_drums(&learned.ok);
+  test_adjusting_without_the_weight(&learned.ok);
   test_ideal_correction(&learned.ok);
   test_bad_arguments(&learned.ok);
   balance_drop_Calibration(&learned.ok);
 
+  test_adjustment_outlives_its_source();
   test_forgotten_trial_weight();
   test_broken_sensors();
   test_long_recording();

@@ -80,6 +80,8 @@ export fn Calibration.learn(
     }
   }
 
+  claim if succeeds { identical(result.tolerances, tolerances) }
+
   if not (0.0 < tolerances.speed < 1.0 and 0.0 < tolerances.repeatability < 1.0) {
     fail :bad_tolerances
   }
@@ -195,10 +197,47 @@ export fn Calibration.ideal_correction(self, plain: [Reading]) -> Correction fai
 // calibration that it came from, and has `angle` added to its own. That's from 0 up to 360.
 pub data Adjustment { calibration: Calibration, ratio: F64, angle: F64 }
 
+// At both ends and on every reading, a gram's effect is the original's, scaled and turned.
+spec fn Calibration.is_scaled_and_turned(
+  self,
+  original: Calibration,
+  ratio: F64,
+  angle: F64,
+) -> Bool {
+  @influences.size == original.influences.size and every at, was in original.influences {
+    identical(@influences[at].front, was.front.times(Phasor.polar(ratio, angle)))
+      and identical(@influences[at].back, was.back.times(Phasor.polar(ratio, angle)))
+  }
+}
+
 // Makes a new calibration for a drum that responds differently, from its plain spin and one trial,
 // such as a suggestion's weights and their check spin. The ratio and the angle are those that
 // predict the trial best, by least squares, with every reading counting equally.
 export fn Calibration.adjust(self, plain: [Reading], trial: Trial) -> Adjustment fails Problem {
+  claim if succeeds {
+    result.calibration.is_scaled_and_turned(self, result.ratio, result.angle)
+  }
+
+  // The new calibration accepts the same spins, and judges a trial by the same tolerances.
+  claim if succeeds {
+    every later: List<Reading> { result.calibration.accepts(later) == @accepts(later) }
+  }
+
+  claim if succeeds { identical(result.calibration.tolerances, @tolerances) }
+
+  // It refuses bad input and a trial that gives nothing to go by, and nothing else.
+  claim succeeds
+    == (@accepts(plain)
+      and @accepts(trial.readings)
+      and are_in_range(trial.weights)
+      and @has_effect(trial.weights)
+      and similarity.differs_from_plain(trial.readings, plain, @tolerances.repeatability)
+      and @best_factor(plain, trial) is not none)
+
+  // A repeated spin is never taken for a trial, and the station is never given a ratio of 0.
+  claim if succeeds { not similarity.repeats(trial.readings, plain) }
+  claim if succeeds { result.ratio > 0.0 }
+
   @check_plain_spin(plain)
   check_readings(:trial, trial.readings, @speeds(), @tolerances.speed)
   check_trial_weights(:trial, trial.weights)
@@ -224,6 +263,7 @@ fn Calibration.has_effect(self, weights: [Weight]) -> Bool {
 // none if that's 0 to within rounding, since no drum could then be corrected.
 fn Calibration.best_factor(self, plain: [Reading], trial: Trial) -> Phasor? {
   require plain.size == @influences.size, trial.readings.size == @influences.size
+  claim if result is some(factor) { factor.length() > 0.0 }
 
   before = plain.map(reading => reading.wobble.phasor())
   after = trial.readings.map(reading => reading.wobble.phasor())
@@ -234,6 +274,8 @@ fn Calibration.best_factor(self, plain: [Reading], trial: Trial) -> Phasor? {
 }
 
 fn Calibration.times(self, factor: Phasor) -> Calibration {
+  claim every later: List<Reading> { result.accepts(later) == @accepts(later) }
+
   influences = @influences.map(each => {
     Influence { rpm: each.rpm, front: each.front.times(factor), back: each.back.times(factor) }
   })

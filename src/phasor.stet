@@ -45,6 +45,7 @@ pub fn Phasor.degrees(self) -> F64 {
 // The rest treats a list of phasors, one for each reading, as a vector.
 
 pub fn norm(vector: [Phasor]) -> F64 {
+  claim not result < 0.0
   claim if result > 0.0 {
     any item in vector { item.length_squared() > 0.0 }
   }

@@ -24,7 +24,7 @@ pub spec fn none_repeats(plain: [Reading], first: [Reading], second: [Reading]) 
   not repeats(first, plain) and not repeats(second, plain) and not repeats(first, second)
 }
 
-spec fn repeats(a: [Reading], b: [Reading]) -> Bool {
+pub spec fn repeats(a: [Reading], b: [Reading]) -> Bool {
   a.size == b.size and every at, reading in a { identical(reading.wobble, b[at].wobble) }
 }
 
@@ -67,6 +67,7 @@ pub fn check_distinct(plain: [Reading], first: [Reading], second: [Reading], rep
 // Tests a lone trial as `check_distinct` does each of two.
 pub fn differs_from_plain(trial: [Reading], plain: [Reading], repeatability: F64) -> Bool {
   require trial.size == plain.size
+  claim if result { not repeats(trial, plain) }
 
   differ(estimate(trial, plain, repeatability), estimate(plain, plain, repeatability))
 }

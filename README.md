@@ -1,7 +1,8 @@
 # Balancing a washer drum
 A library for a test station that's written in C. It extracts the once-per-turn vibration from test
 spins, learns how trial weights affect it, and chooses stocked weights for the drum's free slots. If
-the drum then fails its check spin, it plans a rework. The station keeps the motor and the sensors.
+the drum then fails its check spin, it plans a rework, and can first adjust the calibration to that drum.
+The station keeps the motor and the sensors.
 
 ## Build it, and run the demo
 ```sh
@@ -60,12 +61,36 @@ Start your own station from [hosts/c/station.c](hosts/c/station.c). out/balance.
 4. `balance_rework` takes a drum's latest spin, a job, the most steps to take, and the weights that were
    on during that spin. It returns the steps, the weights that are then on, and the vibration that should
    remain. A *step* takes a weight off, moves one to another slot, or fits one from stock.
+5. `balance_Calibration_adjust` takes a calibration, a drum's plain spin and one trial. It returns a new
+   calibration for that drum, in which every effect of a weight is multiplied by one *ratio* and has one
+   *angle* added, along with that ratio and angle. The old calibration is unchanged.
 
 `balance_Calibration_predict` gives the vibration for weights of your own choice, and
 `balance_Calibration_ideal_correction` gives the least-squares answer, with no regard to slots or stock.
 
 Each of those returns `ok` or `failed`, and `balance_Problem_message` puts a failure into words. Free a
-calibration, a suggestion, a rework, a prediction or a message with its `balance_drop_` function.
+calibration, an adjustment, a suggestion, a rework, a prediction or a message with its `balance_drop_`
+function.
+
+**After a failed check spin, adjust before you rework.** Otherwise a drum that responds differently is
+reworked with the same error that made it fail. Keep its plain spin, and use the check spin as the trial:
+```c
+// `weights` has the `weight` of each of the suggestion's placements, and `mounted` lists the same ones.
+balance_Trial trial = {.weights = {weights, count}, .readings = check};
+balance_AdjustmentOrProblem adjusted = balance_Calibration_adjust(&calibration, plain, &trial);
+if (adjusted.kind != balance_AdjustmentOrProblem_ok) give_up(&adjusted.failed);
+
+balance_ReworkOrProblem planned = balance_rework(&adjusted.ok.calibration, check, &job, MAX_STEPS, mounted);
+balance_drop_Adjustment(&adjusted.ok);  // This frees the new calibration. The next drum uses the old one.
+```
+If that rework fails too, you can adjust again from the same plain spin. The trial is then the latest
+spin, with all the weights that have been added since the plain one and are still on, each at its slot's
+end and angle. The sample station doesn't adjust, but `save_drum` in [hosts/c/tests.c](hosts/c/tests.c) does.
+
+Besides bad input, `adjust` refuses a trial that's too like the plain spin, as learning does, one whose
+weights cancel out, and one whose ratio would be 0. You can still rework with the old calibration, but
+first check that the weights are on. **Check the ratio and the angle too.** They're the closest pair even
+if none is close, so a weight that fell off or went in the wrong slot reads as a drum that's different.
 
 **Carry out a rework's steps in order, and all of them.** A move may need the slot that an earlier step
 empties, and the drum may be worse until the last. Mark a weight `is_fixed` if it mustn't be touched. The
@@ -117,7 +142,7 @@ the rest back.
 Choosing 4 weights of 6 sizes for 48 slots and 6 readings takes about 0.2 s, and 12 weights of 12 sizes
 for 144 slots and 24 readings about 5 s. Unless the target is met, the time grows with `max_weights`
 even if the answer has fewer, and with no limit those take about 3 s and a minute. Measuring ten million
-samples takes under 0.2 s.
+samples takes under 0.2 s, and adjusting from a million weights and 24 readings about 0.5 s.
 
 A rework of four steps takes about 0.5 s with 6 weights on, 6 sizes, 48 slots and 6 readings, and about
 7 s with 12 on, 12 sizes, 144 slots and 24 readings. Unless the target is met, the time grows with the
@@ -152,6 +177,15 @@ them, if the job permits 10 weights.
 - Nothing is learned if two of the three spins have the same strengths and angles. Apart from bad
   input, `learn` refuses exactly the spins and trial weights that fail the similarity tests. Where
   those tests draw the line is only tested.
+- In an adjusted calibration, a gram's effect at each end on each reading is the old one's, multiplied
+  by the very ratio and angle that are returned. It accepts just the spins that the old one does, and has
+  its tolerances. That this multiplication scales and turns as a drum would, that the pair is the closest,
+  and that the angle is from 0 up to 360 are only tested. The compiler ensures that `adjust` only reads
+  the old calibration.
+- Nothing is adjusted if the trial has the plain spin's strengths and angles. Apart from bad input,
+  `adjust` refuses exactly the trials that fail its tests for cancelling weights, similarity and a ratio
+  of 0. That the ratio is above 0 is checked on every call. Where those tests draw the line, and which
+  reason is given, are only tested.
 - `suggest`, `predict` and `ideal_correction` refuse exactly what fails the checks on their input, and
   hold a spin to the speeds and the tolerance that were learned. `predict` takes any mass from 0 up to a
   tonne. The other limits in those checks are only tested.
@@ -175,7 +209,7 @@ them, if the job permits 10 weights.
   flattened by those steps get through.
 - The line between trials that are too similar and those that aren't, from just either side, for noise,
   repeatability, speed and trial weights.
-- Learning, predicting and the ideal correction, against simulated drums, and that their answers are
+- Learning, adjusting, predicting and the ideal correction, against simulated drums, and that their answers are
   finite at the ends of the ranges. No real drum has been tried.
 - How good the suggestions are. On small drums they equal a model that tries every plan. On large ones
   the search may miss the best plan, and so may miss a target that could be met. That's likelier if the
@@ -186,6 +220,8 @@ them, if the job permits 10 weights.
   refuses a last spin that's at the wrong speed, below its floor or at the end of its range, and fails a
   drum whose strength is within the pass limit only without its uncertainty. It saves drums in one rework
   and in two, gives up after two or when there are no steps, and doesn't fit a weight that it has used up.
+  Three drums, which differ by up to 30% or 20 degrees, pass after one rework with an adjusted
+  calibration, and fail after one without.
 
 [hosts/c/quality.c](hosts/c/quality.c) compares the search with every plan of up to 4 weights of 6 sizes
 in 48 slots, at a target of 0. The tests run 20 drums of each kind, and this is one run of 200. A gap is

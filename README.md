@@ -150,56 +150,67 @@ steps that you permit. The smaller one takes about 1 s for six steps, and up to 
 them, if the job permits 10 weights.
 
 ## What's proved
-- Every suggested weight is a stocked one, in an allowed slot. No slot gets two, no bin gives more than
-  it holds, and there are no more weights than the job permits. A slot that's listed twice at the very
-  same angle is refused. Noticing one that's listed as both 7.2 and 367.2 is only tested.
-- A suggestion's prediction is what `predict` gives for exactly those weights. That this matches a
-  drum's physics is only tested.
-- A suggestion either has no weights and predicts the spin as it was measured, or has a lower overall
-  figure, with no reading rising to above the target. The search checks this of each plan before it
-  adopts it. That the overall figure is the root mean square is only tested.
-- A suggestion says that it meets the target just if every predicted strength, plus that reading's
-  uncertainty in the plain spin, is within it. That the search finds such a plan is only tested.
+These rules are proved for every input, apart from the parts that are called only tested. Three gaps
+run through them all. It's only tested that the figures match a drum's physics, that spreads and overall
+figures are worked out rightly, and that a refusal gives the right reason and names the right turn or weight.
+
+**No call panics,** whatever numbers it's given. A bad `end`, or running out of memory, can still
+[abort the station](#whats-checked-at-run-time).
+
+**Measuring**
+- A recording is only measured if its numbers are in range, it has two or more turns of at least three
+  samples, and its samples never stay the same for as long as a turn.
+- Its turns are all within 10% and one sample of one of them, so none is twice as long as another, as it
+  would be after one missed mark. That this one is the median is only tested.
+- If all of that holds, and every turn is that close to every other, `measure` refuses the recording only
+  when it looks clipped, and always then. What looks clipped is only tested.
+- `measure_with_limits` refuses a recording if a sample in any turn reaches your range, a turn's spread
+  is below your floor, or the limits are bad input. Otherwise it measures just what `measure` does, and
+  gives the same reading.
+
+**Learning and adjusting**
+- Nothing is learned or adjusted if two of the spins have the very same strengths and angles.
+- Apart from bad input, `learn` refuses exactly the spins and trial weights that it finds too similar.
+  `adjust` refuses exactly the trials that it finds too like the plain spin, to have weights that cancel,
+  or to give a ratio of 0. Where they draw those lines is only tested.
+- In an adjusted calibration, every effect of a gram is the old one's, multiplied by the very ratio and
+  angle that you're given. That they're the closest pair, and that the angle is from 0 up to 360, are only
+  tested. That the ratio is above 0 is checked on every call.
+- An adjusted calibration has the old one's tolerances, and accepts the same spins. The compiler ensures
+  that the old one is unchanged.
+
+**Suggestions and reworks**
+- A suggestion uses only stocked weights and allowed slots. No slot gets two, no bin gives more than it
+  holds, and there are no more weights than the job permits.
 - A rework's steps can be carried out in the order that they're listed, and there are no more than you
   permit. Each weight that's taken off or moved is there, isn't fixed and hasn't been handled. Each that's
-  moved or fitted goes into an allowed slot that's empty by then, and no bin gives more than it holds.
-  That they're grouped by kind, with take-offs and fits in slot order, is only tested.
+  moved or fitted goes into an allowed slot that's empty by then. That the steps are grouped by kind, with
+  take-offs and fits in slot order, is only tested.
+- A rework fits only stocked sizes, and no more from a bin than it holds. Telling which steps count
+  against a bin is only tested.
 - A rework lists exactly the weights that its steps leave, in slot order. Every fixed weight is among
-  them, there are no more than the job permits, and they pass the next rework's checks for the same job.
-- A rework's prediction is the latest spin, with each weight's mass taken from the slot that it leaves
-  and added to the one that it enters, by the arithmetic of `predict`. It's never worse, and says whether
-  it meets the target, just as a suggestion does, but against the latest spin. The search checks the steps,
-  the count and "never worse" of each plan before it adopts it. That it picks the best is only tested.
+  them, there are no more than the job permits, and the next rework accepts them for the same job.
+- A suggestion's prediction is what `predict` gives for exactly its weights. A rework's comes from the
+  same arithmetic, with each weight's mass taken from the slot that it leaves and added to the one that it enters.
+- The prediction is never worse than the spin that you passed in. Either there's nothing to do and it's
+  the same, or its overall figure is lower and no reading rises to above the target.
+- You're told that the target is met exactly when every predicted strength, plus that reading's
+  uncertainty in the spin that you passed in, is within it.
 - With nothing on, and at least as many steps as the job permits weights, a rework fits just the
   suggestion's weights, and has its prediction.
-- `rework` refuses just a spin or a job that `suggest` would, a weight with a bad slot or mass, two in one
-  slot, or too many. Which reason is given, which weight it names and the limits on mass are only tested.
-- Nothing is learned if two of the three spins have the same strengths and angles. Apart from bad
-  input, `learn` refuses exactly the spins and trial weights that fail the similarity tests. Where
-  those tests draw the line is only tested.
-- In an adjusted calibration, a gram's effect at each end on each reading is the old one's, multiplied
-  by the very ratio and angle that are returned. It accepts just the spins that the old one does, and has
-  its tolerances. That this multiplication scales and turns as a drum would, that the pair is the closest,
-  and that the angle is from 0 up to 360 are only tested. The compiler ensures that `adjust` only reads
-  the old calibration.
-- Nothing is adjusted if the trial has the plain spin's strengths and angles. Apart from bad input,
-  `adjust` refuses exactly the trials that fail its tests for cancelling weights, similarity and a ratio
-  of 0. That the ratio is above 0 is checked on every call. Where those tests draw the line, and which
-  reason is given, are only tested.
-- `suggest`, `predict` and `ideal_correction` refuse exactly what fails the checks on their input, and
-  hold a spin to the speeds and the tolerance that were learned. `predict` takes any mass from 0 up to a
-  tonne. The other limits in those checks are only tested.
-- A recording is only measured if its numbers are in range, and it has two or more turns of at least
-  three samples. There's a turn from which none differs by more than 10% and one sample, so none is
-  twice as long as another, as it would be after a missed mark. The samples never stay the same for
-  as long as a turn. That the turn they're compared with is the median is only tested.
-- A recording that meets those terms, whichever turn the others are compared with, is refused by
-  `measure` just if it looks clipped. What looks clipped is only tested.
-- No recording is measured if a sample in one of its turns reaches the stated range, or if a turn's
-  spread is below the stated floor. Working out a spread is only tested.
-- Limits change no reading. A recording that's measured without them is refused just if it breaks them,
-  or they're bad input. Which reason is given, and which turn it names, are only tested.
-- No call panics, whatever numbers it's given.
+
+The search checks each plan against the slots, the stock and "never worse" before it adopts it. Whether it
+finds a good plan, or one that meets the target, is only tested: "do nothing" would keep all of these rules.
+
+**Bad input**
+- `suggest`, `predict` and `ideal_correction` refuse exactly what fails the checks on their input.
+  `rework` refuses a spin or a job that `suggest` would, a weight with a bad slot or mass, two in one slot,
+  or too many, and nothing else.
+- A spin is checked against the speeds and the tolerance that were learned. That this check refuses a
+  spin that's too fast or too slow is only tested.
+- A slot that's listed twice at the very same angle is refused. Noticing one that's listed as both 7.2
+  and 367.2 is only tested.
+- `predict` takes any mass from 0 up to a tonne. The other limits on masses and readings are only tested.
 
 ## What's only tested
 - The strength, angle, speed and uncertainty that are measured, on made-up signals with offsets,

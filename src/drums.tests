@@ -81,11 +81,11 @@ pub fn spin(
 }
 
 // Each of those sensors feels only its own end, and reads 1 for 10 grams.
-pub fn two_reading_calibration() -> Calibration {
+pub fn two_reading_calibration(rpm: F64 = 1000.0) -> Calibration {
   Calibration.learn(
-    two_readings(0.0, 0.0),
-    Trial { weights: [front(10.0, 0.0)], readings: two_readings(1.0, 0.0) },
-    Trial { weights: [back(10.0, 0.0)], readings: two_readings(0.0, 1.0) },
+    spin((0.0, 0.0), rpm: rpm),
+    Trial { weights: [front(10.0, 0.0)], readings: spin((1.0, 0.0), rpm: rpm) },
+    Trial { weights: [back(10.0, 0.0)], readings: spin((0.0, 0.0), (1.0, 0.0), rpm) },
     Tolerances {},
   )
 }

@@ -1,6 +1,6 @@
 import random
 import ./calibration { Calibration, Tolerances, Trial }
-import ./drums { back, front }
+import ./drums { back, front, two_reading_calibration }
 
 type Recording { samples: List<F64>, marks: List<F64> }
 
@@ -240,6 +240,43 @@ test "marks that round the other way don't pass for the effect of a forgotten tr
   second = Trial { weights: [back(50.0, 0.0)], readings: rounded_spin(5.0, 9.0, 2.4) }
   tolerances = Tolerances {}
   expect Calibration.learn(plain, forgotten, second, tolerances) fails :trial_too_weak(:first_trial)
+}
+
+// Reads two sensors for 3,000 samples, on a drum that first passes its mark at `lead`.
+fn marked_spin(
+  marks: [F64],
+  lead: F64,
+  at_front: F64,
+  at_back: F64 = 1.0,
+  period: F64 = 50.0,
+) -> List<Reading> {
+  [at_front, at_back].map(strength => {
+    samples = List.filled_by(3000, at => strength * (tau * (F64(at) - lead) / period).cos())
+    measure(samples, 1000.0, marks)
+  })
+}
+
+// The first trial's drum passes its mark at `trial_lead`, and the others' at `lead`.
+fn expect_only_a_real_trial_to_count(marks: [F64], lead: F64, trial_lead: F64) {
+  plain = marked_spin(marks, lead, 10.0)
+  forgotten = Trial { weights: [front(10.0, 0.0)], readings: marked_spin(marks, trial_lead, 10.0) }
+  real = Trial { weights: [front(10.0, 0.0)], readings: marked_spin(marks, trial_lead, 20.0) }
+  second = Trial { weights: [back(10.0, 0.0)], readings: marked_spin(marks, lead, 10.0, 11.0) }
+  tolerances = Tolerances {}
+  expect Calibration.learn(plain, forgotten, second, tolerances) fails :trial_too_weak(:first_trial)
+  expect two_reading_calibration(1200.0).adjust(plain, forgotten) fails :trial_too_weak(:trial)
+  _ = Calibration.learn(plain, real, second, tolerances)
+}
+
+test "a forgotten trial weight is refused if marks were kept in seconds, or had a delay taken off" {
+  marks = each(
+    List.filled_by(60, turn => F64(1 + 50 * turn) / 1000.0 * 1000.0),
+    List.filled_by(60, turn => 0.7 + F64(50 * turn)),
+  )
+
+  expect_only_a_real_trial_to_count(marks, 0.05, 0.95)
+  reading = marked_spin(marks, 0.05, 10.0)[0]
+  expect reading.wobble.strength.is_near(10.0, 0.005) and reading.uncertainty.is_near(0.63, 0.005)
 }
 
 test "a missed or a doubled mark is refused" {

@@ -1,6 +1,7 @@
 import random
 import ./calibration { Calibration, Tolerances, Trial }
 import ./drums { back, front, two_reading_calibration }
+import ./similarity
 
 type Recording { samples: List<F64>, marks: List<F64> }
 
@@ -277,6 +278,35 @@ test "a forgotten trial weight is refused if marks were kept in seconds, or had 
   expect_only_a_real_trial_to_count(marks, 0.05, 0.95)
   reading = marked_spin(marks, 0.05, 10.0)[0]
   expect reading.wobble.strength.is_near(10.0, 0.005) and reading.uncertainty.is_near(0.63, 0.005)
+}
+
+// Spins one drum twice, with each mark noticed at the next sample and then passed through `report`.
+// The second spin mustn't pass for a trial.
+fn expect_the_same_drum(
+  turns: Int,
+  period: F64,
+  edit rng: random.Rng,
+  report: fn(List<F64>) -> List<F64>,
+) {
+  spins = List.filled_by(2, _ => {
+    var recording = record(turns, period, angle => wave(10.0, 40.0, angle), lead: 3.0 + rng.float())
+    recording.marks = report(recording.marks.map(mark => mark.ceil()))
+    List.filled(2, recording.measured())
+  })
+
+  expect not similarity.differs_from_plain(spins[1], spins[0], 1e-12)
+}
+
+test "rounding never passes for a trial, whatever the station then does to its marks" {
+  var rng = random.new(each(0..400)), noise = random.new(1)
+  parts = rng.between(1, 4)
+  period = F64(rng.between(10 * parts, 60 * parts)) / F64(parts) + rng.float().powi(8)
+
+  // It takes off a delay, and keeps the marks in seconds, perhaps to just a few decimal places.
+  (delay, rate, blur) = (2.0 * rng.float(), 1000.0 + 44_000.0 * rng.float(), each(0.0, 0.009))
+  expect_the_same_drum(rng.between(2, 60), period, edit rng, marks => {
+    marks.map(mark => (mark - delay + blur * noise.float()) / rate * rate)
+  })
 }
 
 test "a missed or a doubled mark is refused" {

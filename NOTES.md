@@ -34,9 +34,9 @@
   used, though they have to be in range.
 - A turn that differs from the median turn by more than 10% and one sample is refused, as a missed mark,
   a doubled mark or an unsteady speed.
-- Marks that are all whole numbers, or all halves, are taken to have been rounded. The uncertainty
-  includes the error that they could share, which is up to half a sample. That goes for an encoder's
-  exact marks too.
+- Marks count as rounded if every one is a whole number of samples from the first, to within a
+  hundredth of a sample. The uncertainty includes the error that they could share, which is up to half a
+  sample. That goes for exact marks that happen to look so, too.
 - A recording is refused, as from a dead or stuck sensor, if its samples stay the same for as long as
   its shortest turn, starting anywhere. So is one from a sensor that's too coarse to show anything.
 - With or without a range, a recording is refused as clipped if its highest or lowest value is commoner

@@ -125,9 +125,10 @@ highest or lowest value. These still get through:
 - Marks that are all wrong in the same way, such as two on every turn. Those give the wrong `rpm`, so
   compare it with the motor's, as station.c does.
 
-**Sample fast, and time the marks between samples if you can.** Marks that are whole numbers are taken
-to have been rounded, which can add half a sample's worth of angle to the uncertainty, and so call for
-heavier trial weights. With fewer than about 12 samples a turn, up to 4% of a harmonic reads as wobble.
+**Sample fast, and time the marks between samples if you can.** Marks count as rounded if every one is a
+whole number of samples from the first, to within a hundredth of a sample, even if they're really exact.
+That can add half a sample's worth of angle to the uncertainty, and so call for heavier trial weights.
+With fewer than about 12 samples a turn, up to 4% of a harmonic reads as wobble.
 
 **Set the target a little below your pass limit.** A suggestion meets its target if every predicted
 strength, plus that reading's uncertainty in the drum's plain spin, is within it. The search stops

@@ -9,17 +9,26 @@ import math
 pub fn shared_error(marks: [F64]) -> F64 {
   require marks.size >= 2
 
-  if not (marks.all(is_whole) or marks.all(mark => is_whole(mark + 0.5))) { return 0.0 }
+  if not marks.all(mark => is_whole_from(marks[0], mark)) { return 0.0 }
+  counts = marks.map(mark => (mark - marks[0]).round())
 
   // At a steady speed the true marks lie on a straight line, whose middle is their mean. It passes
   // within half a sample of each rounded one, so the more those stray, the less room it has.
-  mean = (math.sum(marks) - (marks[0] + marks[marks.size - 1]) / 2.0) / F64(marks.size - 1)
-  latest = highest_line_under(marks) + 0.5
-  earliest = -highest_line_under(marks.map(mark => -mark)) - 0.5
+  mean = (math.sum(counts) - (counts[0] + counts[counts.size - 1]) / 2.0) / F64(counts.size - 1)
+  latest = highest_line_under(counts) + 0.5
+  earliest = -highest_line_under(counts.map(count => -count)) - 0.5
   max(max(latest - mean, mean - earliest), 0.0)
 }
 
-fn is_whole(mark: F64) -> Bool { mark == mark.floor() }
+// A station may take a delay off its rounded marks, or keep them in another unit. They're then
+// still a whole number of samples apart, to within this much of a sample.
+const max_blur = 0.01
+
+fn is_whole_from(first: F64, mark: F64) -> Bool {
+  // The last term is for a mark such as 100.01, which is held as a hair more than that.
+  apart = mark - first
+  (apart - apart.round()).abs() <= max_blur + 2.0 * F64.epsilon() * mark
+}
 
 type Point { x: F64, y: F64 }
 

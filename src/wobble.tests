@@ -42,7 +42,11 @@ test "a clean wobble is measured exactly, whatever the sensor's offset" {
   peak = each(0.5, 90.0, 200.0, 359.0)
   reading = record(5, period, angle => 2048.0 + wave(3.0, peak, angle)).measured()
   expect reading.wobble.strength.is_near(3.0, 1e-9) and reading.wobble.angle.is_near(peak, 1e-7)
-  expect reading.rpm.is_near(60_000.0 / period, 1e-6) and reading.uncertainty < 1e-9
+  expect reading.rpm.is_near(60_000.0 / period, 1e-6)
+
+  // Exact marks that are whole samples apart look rounded, and get half a sample's allowance.
+  allowance = if period == period.round() { 3.0 * tau * 0.5 / period } else { 0.0 }
+  expect reading.uncertainty.is_near(allowance, 1e-9)
 }
 
 test "a peak a quarter of a turn after the mark is at 90 degrees" {

@@ -284,6 +284,23 @@ test "a forgotten trial weight is refused if marks were kept in seconds, or had 
   expect reading.wobble.strength.is_near(10.0, 0.005) and reading.uncertainty.is_near(0.63, 0.005)
 }
 
+test "a forgotten trial weight is refused if one mark is late and another early" {
+  var marks = List.filled_by(60, turn => F64(2 + 50 * turn))
+  (marks[20], marks[40]) = (1003.0, 2001.0)
+  expect_only_a_real_trial_to_count(marks, 1.55, 2.45)
+  expect 0.62 < marked_spin(marks, 1.55, 10.0)[0].uncertainty < 0.7
+}
+
+test "marks that slip cost little certainty if turns aren't a whole number of samples" {
+  var marks = List.filled_by(60, turn => 2.04 + 50.3 * F64(turn))
+  expect marked_spin(marks, 2.04, 10.0, period: 50.3)[0].uncertainty < 0.001
+
+  for edit mark in marks { mark = mark.round() }
+  marks[20] += 1.0
+  marks[40] -= 1.0
+  expect marked_spin(marks, 2.04, 10.0, period: 50.3)[0].uncertainty.is_near(0.08, 0.005)
+}
+
 // Spins one drum twice, with each mark noticed at the next sample and then passed through `report`.
 // The second spin mustn't pass for a trial.
 fn expect_the_same_drum(

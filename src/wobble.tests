@@ -330,6 +330,17 @@ test "rounding never passes for a trial, whatever the station then does to its m
   })
 }
 
+test "rounding never passes for a trial, though up to a quarter of the marks slip" {
+  var rng = random.new(each(0..400)), noise = random.new(1)
+  (period, delay) = (F64(rng.between(30, 100)), each(0.0, 0.3))
+  expect_the_same_drum(rng.between(3, 60), period, edit rng, marks => {
+    var slips = List.filled(marks.size, 0.0)
+    for at in 0..noise.below(marks.size / 4 + 1) { slips[at] = F64(2 * noise.below(2) - 1) }
+    noise.shuffle(edit slips)
+    List.filled_by(marks.size, at => marks[at] + slips[at] - delay)
+  })
+}
+
 test "a missed or a doubled mark is refused" {
   var missed = record(10, 50.0, angle => angle.cos())
   var doubled = copy missed

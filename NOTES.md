@@ -12,7 +12,9 @@
 3. The predicted vibration is that of the very weights that I'm told to fit.
 4. The predicted vibration is never worse than adding nothing, overall or in any one reading, except
    that a reading may rise while it stays within the target. With a target of 0, none may.
-5. Trial spins that are too similar to tell apart are refused, in learning and in adjusting.
+5. Trial spins that are too similar to tell apart are refused, in learning and in adjusting. That
+   includes a trial that differs from the plain spin only in how its marks were rounded, within the
+   limit on wandering and slipping marks that README.md gives.
 6. The strength and angle are those of the once-per-turn wobble. A broken recording is refused: one
    with bad numbers, bad or uneven marks, or samples that show a stuck sensor or clipped peaks.
 7. Bad numbers from the station get a refusal, and never crash it.
@@ -37,6 +39,8 @@
 - Marks count as rounded if every one is a whole number of samples from the first, to within a
   hundredth of a sample. The uncertainty includes the error that they could share, which is up to half a
   sample. That goes for exact marks that happen to look so, too.
+- If marks count as rounded, and at least three quarters of them are just where turns of one whole
+  number of samples would put them, the uncertainty allows for the full half sample.
 - A recording is refused, as from a dead or stuck sensor, if its samples stay the same for as long as
   its shortest turn, starting anywhere. So is one from a sensor that's too coarse to show anything.
 - With or without a range, a recording is refused as clipped if its highest or lowest value is commoner

@@ -130,6 +130,11 @@ whole number of samples from the first, to within a hundredth of a sample, even 
 That can add half a sample's worth of angle to the uncertainty, and so call for heavier trial weights.
 With fewer than about 12 samples a turn, up to 4% of a harmonic reads as wobble.
 
+Rounded marks get that full half sample if at least three quarters of them are just where turns of one
+whole number of samples would put them. Others get less the more they stray, since their errors usually
+average out. **The uncertainty can still be too small for rounded marks that wander or slip more than
+that,** and a forgotten trial weight may then be learned from. Round the same way in every spin, too.
+
 **Set the target a little below your pass limit.** A suggestion meets its target if every predicted
 strength, plus that reading's uncertainty in the drum's plain spin, is within it. The search stops
 adding weights there. Errors in the calibration aren't counted, so spin the drum again, and pass it only

@@ -12,6 +12,9 @@ pub fn shared_error(marks: [F64]) -> F64 {
   if not marks.all(mark => is_whole_from(marks[0], mark)) { return 0.0 }
   counts = marks.map(mark => (mark - marks[0]).round())
 
+  // Below, a few marks that slipped would pass for a sign of where the true ones lie.
+  if are_mostly_in_step(counts) { return 0.5 }
+
   // At a steady speed the true marks lie on a straight line, whose middle is their mean. It passes
   // within half a sample of each rounded one, so the more those stray, the less room it has.
   mean = (math.sum(counts) - (counts[0] + counts[counts.size - 1]) / 2.0) / F64(counts.size - 1)
@@ -28,6 +31,23 @@ fn is_whole_from(first: F64, mark: F64) -> Bool {
   // The last term is for a mark such as 100.01, which is held as a hair more than that.
   apart = mark - first
   (apart - apart.round()).abs() <= max_blur + 2.0 * F64.epsilon() * mark
+}
+
+// Tests that at least three quarters of the marks are just where turns of one length put them.
+fn are_mostly_in_step(marks: [F64]) -> Bool {
+  require marks.size >= 2
+
+  // If they are, the rest are too few to move either median.
+  length = median(List.filled_by(marks.size - 1, at => marks[at + 1] - marks[at]))
+  starts = List.filled_by(marks.size, at => marks[at] - length * F64(at))
+  start = median(starts)
+  4 * starts.count(each => each == start) >= 3 * marks.size
+}
+
+fn median(values: [F64]) -> F64 {
+  require not values.is_empty()
+
+  values.sorted_by(value => value)[values.size / 2]
 }
 
 type Point { x: F64, y: F64 }

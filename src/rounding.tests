@@ -25,3 +25,30 @@ test "if the lengths repeat every few turns, the error is half a sample over tha
 test "marks that stray too far for a steady speed share no error" {
   expect shared_error([0.0, 52.0, 100.0, 148.0, 200.0]) == 0.0
 }
+
+// Tries every length of turn, through every mark.
+fn most_in_step(marks: [Int]) -> Int {
+  var most = 0
+  for length in 46..=54 {
+    for from, mark in marks {
+      var count = 0
+      for at, other in marks {
+        if other == mark + length * (at - from) { count += 1 }
+      }
+
+      most = max(most, count)
+    }
+  }
+
+  most
+}
+
+test "the error is the full half sample just when three quarters of the marks are in step" {
+  // Each mark is early, on time or late, in every combination.
+  (size, shift) = (each(3..=9), each(0.0, 0.7))
+  for slips in 0..Int.pow(3, size) {
+    marks = List.filled_by(size, at => 50 * at + slips / Int.pow(3, at) % 3)
+    error = shared_error(marks.map(mark => F64(mark) + shift))
+    expect error <= 0.5 and (error == 0.5) == (F64(most_in_step(marks)) >= 0.75 * F64(size))
+  }
+}

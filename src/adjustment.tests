@@ -203,6 +203,11 @@ test "a trial that would give a ratio of 0 is refused" {
   expect adjusted(silent(), weights, opposed) fails :trial_does_not_fit
 }
 
+test "a trial whose weight was on the wrong end is refused" {
+  readings = spin((0.95, 0.0), (1.0, 180.0))
+  expect adjusted(spin((1.0, 0.0)), [front(10.0, 180.0)], readings) fails
+}
+
 test "a trial that fits badly still gets its ratio" {
   expect adjusted(silent(), [front(10.0, 0.0)], spin((1e-6, 50.0), (1.0, 0.0))).is_by(1e-6, 50.0)
 }

@@ -238,6 +238,9 @@ export fn Calibration.adjust(self, plain: [Reading], trial: Trial) -> Adjustment
   claim if succeeds { not similarity.repeats(trial.readings, plain) }
   claim if succeeds { result.ratio > 0.0 }
 
+  // The calibration that the station is given accounts for what the trial did.
+  claim if succeeds { result.calibration.misfit(plain, trial) <= 0.15 }
+
   @check_plain_spin(plain)
   check_readings(:trial, trial.readings, @speeds(), @tolerances.speed)
   check_trial_weights(:trial, trial.weights)
@@ -265,12 +268,23 @@ fn Calibration.best_factor(self, plain: [Reading], trial: Trial) -> Phasor? {
   require plain.size == @influences.size, trial.readings.size == @influences.size
   claim if result is some(factor) { factor.length() > 0.0 }
 
-  before = plain.map(reading => reading.wobble.phasor())
-  after = trial.readings.map(reading => reading.wobble.phasor())
+  (before, after) = (phasors_of(plain), phasors_of(trial.readings))
   effects = @effects(trial.weights)
   factor = project(difference(after, before), effects).factor
   explained = factor.length() * norm(effects)
   if explained > similarity.rounding * (norm(before) + norm(after)) { factor } else { none }
+}
+
+// Returns how far the trial spin is from its prediction, over how far it is from the plain spin.
+fn Calibration.misfit(self, plain: [Reading], trial: Trial) -> F64 {
+  require plain.size == @influences.size, trial.readings.size == @influences.size
+
+  change = difference(phasors_of(trial.readings), phasors_of(plain))
+  norm(difference(change, @effects(trial.weights))) / norm(change)
+}
+
+fn phasors_of(readings: [Reading]) -> List<Phasor> {
+  readings.map(reading => reading.wobble.phasor())
 }
 
 fn Calibration.times(self, factor: Phasor) -> Calibration {

@@ -1,10 +1,7 @@
 # Notes
 
 ## Open questions
-- Should `adjust` refuse a trial that's too like its plain spin? The ticket lists no such refusal, but
-  rule 5 calls for it, and the ratio would be noise. So it's refused, by the test that learning uses.
-- Should `adjust` refuse a trial that fits badly, as when a weight went on the wrong end? The ticket
-  sets no limit, so any ratio is given unless it's 0 to within rounding. The station has to judge it.
+None.
 
 ## Rules that must always hold
 1. I'm only told to fit weights that are in stock, and no more of them than there are.
@@ -30,6 +27,7 @@
 13. A calibration that I adjust is unchanged, so the next drum can use it.
 14. An adjusted calibration's effects are the old one's, scaled and turned by the very ratio and angle
     that I'm given.
+15. I'm never given an adjustment whose misfit is over 0.15.
 
 ## Other rules that a user would notice
 - A recording needs two whole turns, each at least three samples long. Samples outside the marks aren't
@@ -72,8 +70,9 @@
   of the spins that it was adjusted from.
 - `adjust` checks the plain spin, then the trial's readings, then each of its weights. Next it refuses a
   trial with no weights, or whose weights cancel out to within rounding. Weights that only nearly cancel
-  are accepted, since a suggestion's may. Then it refuses a trial that's too like the plain spin, and
-  last one whose ratio is 0 to within rounding, since no weight would then have any effect.
+  are accepted, since a suggestion's may. Then it refuses a trial that's too like the plain spin, then
+  one whose ratio is 0 to within rounding, since no weight would then have any effect, and last one whose
+  misfit is over 0.15. A misfit that's within a rounding error of that may go either way.
 - All the slots and trial weights at one end are taken to be at the same radius.
 - Every reading counts equally in the overall figure. To make one count for more, scale its strength
   and its uncertainty in every spin.

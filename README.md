@@ -78,19 +78,31 @@ reworked with the same error that made it fail. Keep its plain spin, and use the
 // `weights` has the `weight` of each of the suggestion's placements, and `mounted` lists the same ones.
 balance_Trial trial = {.weights = {weights, count}, .readings = check};
 balance_AdjustmentOrProblem adjusted = balance_Calibration_adjust(&calibration, plain, &trial);
-if (adjusted.kind != balance_AdjustmentOrProblem_ok) give_up(&adjusted.failed);
 
-balance_ReworkOrProblem planned = balance_rework(&adjusted.ok.calibration, check, &job, MAX_STEPS, mounted);
-balance_drop_Adjustment(&adjusted.ok);  // This frees the new calibration. The next drum uses the old one.
+balance_ReworkOrProblem planned;
+if (adjusted.kind == balance_AdjustmentOrProblem_ok) {
+  planned = balance_rework(&adjusted.ok.calibration, check, &job, MAX_STEPS, mounted);
+  balance_drop_Adjustment(&adjusted.ok);  // This frees the new calibration. The next drum uses the old one.
+} else {
+  // Your own function shows the reason, and has the operator check the weights. It corrects `mounted`
+  // to what's really on, and spins again for a new `check` if any weight was touched.
+  check_the_weights(&adjusted.failed, &mounted, &check);
+  planned = balance_rework(&calibration, check, &job, MAX_STEPS, mounted);
+}
 ```
 If that rework fails too, you can adjust again from the same plain spin. The trial is then the latest
 spin, with all the weights that have been added since the plain one and are still on, each at its slot's
 end and angle. The sample station doesn't adjust, but `save_drum` in [hosts/c/tests.c](hosts/c/tests.c) does.
 
 Besides bad input, `adjust` refuses a trial that's too like the plain spin, as learning does, one whose
-weights cancel out, and one whose ratio would be 0. You can still rework with the old calibration, but
-first check that the weights are on. **Check the ratio and the angle too.** They're the closest pair even
-if none is close, so a weight that fell off or went in the wrong slot reads as a drum that's different.
+weights cancel out, one whose ratio would be 0, and one whose *misfit* is over 0.15. That's the distance
+from the closest pair's prediction to the trial spin, divided by the distance from the plain spin to the
+trial spin. Each distance is a root sum of squares over the readings, counting strength and angle, but not
+uncertainty. After a refusal, check the weights, and rework with the old calibration.
+
+**Smaller slips still get through, so check the ratio and the angle too.** A light weight that fell off,
+or one that went in the next slot, can read as a drum that's different. So can any slip that only scales
+or turns the whole effect, such as a lone weight in the wrong slot at the right end.
 
 **Carry out a rework's steps in order, and all of them.** A move may need the slot that an earlier step
 empties, and the drum may be worse until the last. Mark a weight `is_fixed` if it mustn't be touched. The
@@ -178,7 +190,9 @@ figures are worked out rightly, and that a refusal gives the right reason and na
 - Nothing is learned or adjusted if two of the spins have the very same strengths and angles.
 - Apart from bad input, `learn` refuses exactly the spins and trial weights that it finds too similar.
   `adjust` refuses exactly the trials that it finds too like the plain spin, to have weights that cancel,
-  or to give a ratio of 0. Where they draw those lines is only tested.
+  to give a ratio of 0, or to have a misfit over 0.15. Where they draw the other lines is only tested.
+- You're never given an adjustment whose misfit is over 0.15. That's checked on every call, with the new
+  calibration's own effects. That the misfit is worked out rightly is only tested.
 - In an adjusted calibration, every effect of a gram is the old one's, multiplied by the very ratio and
   angle that you're given. That they're the closest pair, and that the angle is from 0 up to 360, are only
   tested. That the ratio is above 0 is checked on every call.

@@ -7,7 +7,7 @@ import ./drums {
   two_reading_calibration,
 }
 import ./job { Bin, Job }
-import ./problem { SpinItem }
+import ./problem { Problem, SpinItem }
 import ./rework { rework }
 import ./suggestion { suggest }
 import ./weight { Weight }
@@ -52,16 +52,16 @@ test "both ends' effects are turned, and adjusting again from the same spins cha
 
 test "readings that disagree count equally, whatever their uncertainties" {
   weights = [front(10.0, 0.0), back(20.0, 0.0)]
-  var readings = spin((2.0, 0.0), (2.0, 0.0))
+  var readings = spin((1.4, 0.0), (2.3, 0.0))
   readings[0].uncertainty = each(0.0, 0.1)
   answer = adjusted(silent(), weights, readings)
   expect answer.is_by(1.2, 0.0)
   expect are_alike(answer.calibration.predict(silent(), weights), spin((1.2, 0.0), (2.4, 0.0)))
 }
 
-test "a change that no ratio could explain is left out" {
+test "a small change that no ratio could explain is left out" {
   weights = [front(10.0, 0.0)]
-  answer = adjusted(silent(), weights, spin((0.8, 0.0), (0.3, 90.0)))
+  answer = adjusted(silent(), weights, spin((0.8, 0.0), (0.12, 90.0)))
   expect answer.is_by(0.8, 0.0)
   expect are_alike(answer.calibration.predict(silent(), weights), spin((0.8, 0.0)))
 }
@@ -205,11 +205,27 @@ test "a trial that would give a ratio of 0 is refused" {
 
 test "a trial whose weight was on the wrong end is refused" {
   readings = spin((0.95, 0.0), (1.0, 180.0))
-  expect adjusted(spin((1.0, 0.0)), [front(10.0, 180.0)], readings) fails
+  expect adjusted(spin((1.0, 0.0)), [front(10.0, 180.0)], readings) fails :trial_fits_badly
+  expect Problem.trial_fits_badly.message().contains("check its weights")
 }
 
-test "a trial that fits badly still gets its ratio" {
-  expect adjusted(silent(), [front(10.0, 0.0)], spin((1e-6, 50.0), (1.0, 0.0))).is_by(1e-6, 50.0)
+test "a trial whose misfit is over 0.15 is refused, whatever its uncertainty" {
+  (one, two) = ([front(10.0, 0.0)].list(), [front(10.0, 0.0), back(20.0, 0.0)].list())
+  (weights, certain) = each(
+    (one, spin((0.8, 0.0), (0.125, 90.0))),
+    (one, spin((0.8, 0.0), (0.3, 90.0))),
+    (one, spin((1e-6, 50.0), (1.0, 0.0))),
+    (two, spin((2.0, 0.0), (2.0, 0.0))),
+  )
+
+  var readings = certain
+  readings[1].uncertainty = each(0.0, 0.2)
+  expect adjusted(silent(), weights, readings) fails :trial_fits_badly
+}
+
+test "a trial that's too like the plain spin keeps that reason, however badly it fits" {
+  (plain, readings) = (spin((10.0, 0.0)), spin((10.01, 0.0), (0.1, 0.0)))
+  expect adjusted(plain, [front(10.0, 0.0)], readings) fails :trial_too_weak(:trial)
 }
 
 // Returns a drum whose every response is scaled and turned. Its flaws make up for that, so its
@@ -253,7 +269,7 @@ test "it finds how a drum differs, and then predicts it for any weights" {
 }
 
 // Returns the sum of the squared distances between two spins' readings, by the law of cosines.
-fn misfit(one: [Reading], other: [Reading]) -> F64 {
+fn squared_distance(one: [Reading], other: [Reading]) -> F64 {
   var total = 0.0
   for at, reading in one {
     (a, b) = (reading.wobble, other[at].wobble)
@@ -264,21 +280,43 @@ fn misfit(one: [Reading], other: [Reading]) -> F64 {
   total
 }
 
-test "when no pair fits exactly, it gives the closest, and scales and turns by that very pair" {
+// Returns the closest pair's misfit, without finding the pair. It's the sine of the angle between
+// the change that was measured and the nearest that any pair predicts.
+fn least_misfit(drum: Drum, weights: [Weight], readings: [Reading]) -> F64 {
+  change = squared_distance(drum.spin(), readings)
+  effect = squared_distance(drum.spin(), drum.spin(weights))
+  overlaps = [0.0, 90.0].map(angle => {
+    (change + effect - squared_distance(differing(drum, 1.0, angle).spin(weights), readings)) / 2.0
+  })
+
+  (1.0 - overlaps.sum(overlap => overlap * overlap) / (change * effect)).sqrt()
+}
+
+test "when no pair fits exactly, it scales and turns by the closest, unless that fits badly" {
   var rng = random.new(each(0..100))
   usual = random_drum(edit rng)
   weights = random_weights(edit rng)
 
-  // The trial's readings are another model's, so they have nothing to do with the calibration.
-  var readings = random_drum(edit rng).spin(weights)
-  for edit reading in readings { reading.uncertainty = 0.1 * rng.float() }
-  plain = usual.spin()
-  answer = usual.calibration().adjust(plain, Trial { weights, readings })
+  // The trial's readings are another model's, or else this one's with errors of up to `spread`.
+  spread = each(none, 0.03, 0.15, 0.3)
+  similar = differing(usual, 0.8 + rng.float(), 360.0 * rng.float())
+  var readings = (if spread is none { random_drum(edit rng) } else { similar }).spin(weights)
+  for edit reading in readings {
+    reading.uncertainty = 0.1 * rng.float()
+    reading.wobble.strength *= 1.0 + (spread else 0.0) * (2.0 * rng.float() - 1.0)
+  }
 
-  least = misfit(differing(usual, answer.ratio, answer.angle).spin(weights), readings)
+  (plain, trial) = (usual.spin(), Trial { weights, readings })
+  if least_misfit(usual, weights, readings) > 0.15 {
+    expect usual.calibration().adjust(plain, trial) fails :trial_fits_badly
+    return
+  }
+
+  answer = usual.calibration().adjust(plain, trial)
+  least = squared_distance(differing(usual, answer.ratio, answer.angle).spin(weights), readings)
   for (scale, turn) in [(1.001, 0.0), (0.999, 0.0), (1.0, 0.1), (1.0, -0.1)] {
     nearby = differing(usual, answer.ratio * scale, answer.angle + turn)
-    expect least < misfit(nearby.spin(weights), readings)
+    expect least < squared_distance(nearby.spin(weights), readings)
   }
 
   others = random_weights(edit rng)
@@ -301,7 +339,7 @@ test "whatever is adjusted at the ends of the ranges, however often, gives finit
     readings: spin((1e30, 10.0)),
   }
 
-  low = Trial { weights: [back(1e6, 0.0)], readings: spin((1e-29, 0.0), (1e-40, 10.0)) }
+  low = Trial { weights: [back(1e6, 0.0)], readings: spin((0.0, 0.0), (1e-29, 10.0)) }
   order = each([high, high], [low, low], [high, low])
   for round in 0..20 {
     answer = current.adjust(silent(), order[round % 2])

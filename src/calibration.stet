@@ -210,9 +210,13 @@ spec fn Calibration.is_scaled_and_turned(
   }
 }
 
+// A weight that fell off or went in the wrong place usually leaves more of a misfit than this.
+const max_misfit = 0.15
+
 // Makes a new calibration for a drum that responds differently, from its plain spin and one trial,
 // such as a suggestion's weights and their check spin. The ratio and the angle are those that
-// predict the trial best, by least squares, with every reading counting equally.
+// predict the trial best, by least squares, with every reading counting equally. The trial is
+// refused if even they miss it by over 0.15 times its distance from the plain spin.
 export fn Calibration.adjust(self, plain: [Reading], trial: Trial) -> Adjustment fails Problem {
   claim if succeeds {
     result.calibration.is_scaled_and_turned(self, result.ratio, result.angle)
@@ -225,14 +229,15 @@ export fn Calibration.adjust(self, plain: [Reading], trial: Trial) -> Adjustment
 
   claim if succeeds { identical(result.calibration.tolerances, @tolerances) }
 
-  // It refuses bad input and a trial that gives nothing to go by, and nothing else.
+  // It refuses bad input and a trial that gives nothing to go by or fits badly, and nothing else.
   claim succeeds
     == (@accepts(plain)
       and @accepts(trial.readings)
       and are_in_range(trial.weights)
       and @has_effect(trial.weights)
       and similarity.differs_from_plain(trial.readings, plain, @tolerances.repeatability)
-      and @best_factor(plain, trial) is not none)
+      and @best_factor(plain, trial) is some(best)
+      and @adjusted_by(best).calibration.misfit(plain, trial) <= 0.15)
 
   // A repeated spin is never taken for a trial, and the station is never given a ratio of 0.
   claim if succeeds { not similarity.repeats(trial.readings, plain) }
@@ -250,7 +255,12 @@ export fn Calibration.adjust(self, plain: [Reading], trial: Trial) -> Adjustment
   }
 
   factor = @best_factor(plain, trial) else fail :trial_does_not_fit
+  adjustment = @adjusted_by(factor)
+  if not adjustment.calibration.misfit(plain, trial) <= max_misfit { fail :trial_fits_badly }
+  adjustment
+}
 
+fn Calibration.adjusted_by(self, factor: Phasor) -> Adjustment {
   // Converting `factor` rounds it, so the effects come from the figures that the station is given.
   (ratio, angle) = (factor.length(), factor.degrees())
   Adjustment { calibration: @times(Phasor.polar(ratio, angle)), ratio, angle }

@@ -41,6 +41,7 @@ pub type Problem =
   | too_many_weights
   | trial_weights_cancel
   | trial_does_not_fit
+  | trial_fits_badly
 
 // Returns a sentence for the station's operator or its log.
 export fn Problem.message(self) -> Text {
@@ -76,5 +77,6 @@ export fn Problem.message(self) -> Text {
     :too_many_weights => "the drum has more weights on than the job permits"
     :trial_weights_cancel => "the trial has no weights, or they cancel out"
     :trial_does_not_fit => "the trial shows none of its weights' effect: check where they are"
+    :trial_fits_badly => "no ratio and angle fit the trial: check its weights, and where they are"
   }
 }

@@ -241,12 +241,12 @@ static void test_adjustment_saves_drums(const balance_Calibration *calibration) 
   save_drum(calibration, 1.0, 20);
 }
 
-// Adjusts from a trial that claims 40 g, while `real_grams` are really on the drum.
-static balance_AdjustmentOrProblem adjust(const balance_Calibration *calibration, double real_grams) {
+// Adjusts from a trial that claims 40 g at the back, while `real_grams` are really at `real_end`.
+static balance_AdjustmentOrProblem adjust(const balance_Calibration *calibration, int real_end, double real_grams) {
   rig_load_drum(4);
   rig_add_mass(RIG_FRONT, 100, 30);
   Spin plain = spin(3);
-  rig_add_mass(RIG_BACK, 45, real_grams);
+  rig_add_mass(real_end, 45, real_grams);
   Spin loaded = spin(3);
   balance_Weight weight = {.end = balance_End_back, .angle = 45, .grams = 40};
   balance_Trial trial = {.weights = {&weight, 1}, .readings = readings_of(&loaded)};
@@ -256,20 +256,25 @@ static balance_AdjustmentOrProblem adjust(const balance_Calibration *calibration
 static void test_adjustment_outlives_its_source(void) {
   balance_CalibrationOrProblem learned = calibrate(3, 50);
   EXPECT(learned.kind == balance_CalibrationOrProblem_ok);
-  balance_AdjustmentOrProblem first = adjust(&learned.ok, 60);
+  balance_AdjustmentOrProblem first = adjust(&learned.ok, RIG_BACK, 60);
   EXPECT(first.kind == balance_AdjustmentOrProblem_ok && fabs(first.ok.ratio - 1.5) < 0.01);
   balance_drop_Calibration(&learned.ok);
 
-  balance_AdjustmentOrProblem second = adjust(&first.ok.calibration, 30);
+  balance_AdjustmentOrProblem second = adjust(&first.ok.calibration, RIG_BACK, 30);
   EXPECT(second.kind == balance_AdjustmentOrProblem_ok && fabs(second.ok.ratio - 0.5) < 0.01);
   balance_drop_Adjustment(&first.ok);
   balance_drop_Adjustment(&second.ok);
 }
 
 static void test_adjusting_without_the_weight(const balance_Calibration *calibration) {
-  balance_AdjustmentOrProblem refused = adjust(calibration, 0);
+  balance_AdjustmentOrProblem refused = adjust(calibration, RIG_BACK, 0);
   EXPECT(refused.kind == balance_AdjustmentOrProblem_failed && refused.failed.kind == balance_Problem_trial_too_weak);
   EXPECT(refused.failed.trial_too_weak == balance_Spin_trial);
+}
+
+static void test_adjusting_with_the_weight_at_the_wrong_end(const balance_Calibration *calibration) {
+  balance_AdjustmentOrProblem refused = adjust(calibration, RIG_FRONT, 40);
+  EXPECT(refused.kind == balance_AdjustmentOrProblem_failed && refused.failed.kind == balance_Problem_trial_fits_badly);
 }
 
 static void test_ideal_correction(const balance_Calibration *calibration) {
@@ -385,6 +390,7 @@ int main(void) {
   test_rework(&learned.ok);
   test_adjustment_saves_drums(&learned.ok);
   test_adjusting_without_the_weight(&learned.ok);
+  test_adjusting_with_the_weight_at_the_wrong_end(&learned.ok);
   test_ideal_correction(&learned.ok);
   test_bad_arguments(&learned.ok);
   balance_drop_Calibration(&learned.ok);

@@ -28,6 +28,7 @@ None.
 14. An adjusted calibration's effects are the old one's, scaled and turned by the very ratio and angle
     that I'm given.
 15. I'm never given an adjustment whose misfit is over 0.15.
+16. Splitting a size among bins never changes the plan, and no bin gives more than it holds.
 
 ## Other rules that a user would notice
 - A recording needs two whole turns, each at least three samples long. Samples outside the marks aren't
@@ -77,6 +78,8 @@ None.
 - Every reading counts equally in the overall figure. To make one count for more, scale its strength
   and its uncertainty in every spin.
 - Both ends draw on the same stock, and the library doesn't keep count from one call to the next.
+- Bins are only pooled if their masses are the very same. The weights of one mass are drawn in the order
+  that they're listed, so a later slot never gets one from an earlier bin.
 - A slot that's listed twice, at the same end and within a thousandth of a degree, is refused.
 - A plan that meets the target beats one that doesn't, and then fewer weights win. If none meets it, the
   quietest wins, and a tie goes to fewer weights. Finding no useful weight isn't a failure.

@@ -109,6 +109,10 @@ empties, and the drum may be worse until the last. Mark a weight `is_fixed` if i
 job's `max_weights` counts all that are on at the end, fixed ones too. Before the next rework, take what
 you've fitted out of the job's stock, spin again, and pass in the `weights` that the last one returned.
 
+**A size may be kept in several bins.** A suggestion or a rework has the same slots, masses and prediction
+as if each mass were listed once, where it first appears, with its total count. Each weight names one of
+your own bins, and earlier ones are used up first.
+
 **Number the slots against the drum's rotation.** Angles are in degrees, and a slot at 90 passes a fixed
 point a quarter of a turn *after* the slot at 0. The library can't detect slots that are numbered the
 other way, and its weights would then be wrong.
@@ -208,6 +212,9 @@ figures are worked out rightly, and that a refusal gives the right reason and na
   take-offs and fits in slot order, is only tested.
 - A rework fits only stocked sizes, and no more from a bin than it holds. Telling which steps count
   against a bin is only tested.
+- Two stocks that come to the same, once each mass is listed once with its total count, get the same slots,
+  masses and prediction, in a suggestion and in a rework. That a mass is listed where it first appears,
+  and that earlier bins are used up first, are only tested.
 - A rework lists exactly the weights that its steps leave, in slot order. Every fixed weight is among
   them, there are no more than the job permits, and the next rework accepts them for the same job.
 - A suggestion's prediction is what `predict` gives for exactly its weights. A rework's comes from the

@@ -6,7 +6,8 @@ import ./weight { End, Weight, is_grams_in_range }
 // A place for one weight. Its angle is measured as a Weight's is.
 pub data Slot { end: End, angle: F64, is_allowed: Bool }
 
-// The weights of one size that are on hand. Both ends draw on the same bins.
+// The weights of one size that are on hand. Both ends draw on the same bins. A size may be
+// kept in several, and earlier ones are then used up first.
 pub data Bin { grams: F64, count: u32 }
 
 pub data Job {

@@ -11,6 +11,7 @@ import ./scorer { Scorer }
 import ./shortlist { Shortlist }
 import ./standing { Standing }
 import ./step { Bench, Step, fits_an_empty_drum, keeps_fixed, keeps_to_stock }
+import ./stock { are_same_steps, bins_change_nothing, drawn_steps, pooled }
 import ./suggestion { is_within_target, overall, spares_each_reading, suggest }
 import ./wobble { Reading, Wobble, wobbles_of }
 
@@ -125,7 +126,7 @@ export fn rework(
   mounted.check(weights, job)
 
   search = Search { calibration, latest, bench: Bench { job, weights }, max_steps }
-  if not weights.is_empty() { return search.run(beam_width) }
+  if not weights.is_empty() { return search.run_pooled() }
 
   suggested =
     suggest(calibration, latest, Job { ..job, max_weights: min(job.max_weights, max_steps) })
@@ -139,6 +140,41 @@ export fn rework(
   answer
 }
 
+// Splitting a size among bins never changes a rework.
+pub proof fn splitting_changes_no_rework(
+  calibration: Calibration,
+  latest: [Reading],
+  job: Job,
+  split: Job,
+  max_steps: u32,
+  weights: [Mounted],
+) {
+  require job.is_valid(), split.is_valid(), identical(split, Job { ..job, stock: split.stock })
+  require identical(pooled(split.stock), pooled(job.stock))
+  claim if rework(calibration, latest, job, max_steps, weights) returns one
+      and rework(calibration, latest, split, max_steps, weights) returns other {
+    are_same_steps(one.steps, other.steps) and identical(one.predicted, other.predicted)
+  }
+
+  most = min(job.max_weights, max_steps)
+  suggestion.splitting_changes_no_suggestion(
+    calibration,
+    latest,
+    Job { ..job, max_weights: most },
+    Job { ..split, max_weights: most },
+  )
+  if rework(calibration, latest, job, max_steps, weights) returns one
+      and rework(calibration, latest, split, max_steps, weights) returns other {
+    prove are_same_steps(one.steps, other.steps) by { cases weights.is_empty() }
+    bins_change_nothing(
+      Bench { job, weights },
+      Bench { job: split, weights },
+      one.steps,
+      other.steps,
+    )
+  }
+}
+
 type Search { calibration: read Calibration, latest: [Reading], bench: Bench, max_steps: u32 }
   claim @latest.size == @calibration.reading_count()
   claim mounted.are_valid(@bench.weights, @bench.job)
@@ -150,6 +186,25 @@ spec fn Search.is_sound(self, answer: Rework) -> Bool {
     and answer.weights.size <= @bench.job.max_weights
     and describes(answer, @calibration, @latest, @bench)
     and is_no_worse(answer, @latest, @bench.job.target)
+}
+
+// Searches as if each mass were in one bin, and then names the station's own bins.
+fn Search.run_pooled(self) -> Rework {
+  proved require @bench.job.is_valid()
+  claim @is_sound(result)
+
+  pools = pooled(@bench.job.stock)
+  bench = Bench { ..@bench, job: Job { ..@bench.job, stock: pools } }
+  planned = Search { ..self, bench }.run(beam_width)
+  steps = drawn_steps(@bench, planned.steps)
+  proof bins_change_nothing(@bench, bench, steps, planned.steps)
+  answer = @assess(steps)
+  proof pigeonhole(
+    answer.weights,
+    weight => weight.slot,
+    planned.weights.map(weight => weight.slot),
+  )
+  answer
 }
 
 // A plan's steps, as indexes into the bench's choices, in ascending order.

@@ -8,6 +8,13 @@ import ./rework { rework }
 import ./step { Fit, Step }
 import ./suggestion { suggest }
 
+test "each mass is pooled where it first appears, even if that bin is empty" {
+  (ten, hair_more) = (10.0, F64.nextafter(10.0, 11.0))
+  listed = [(20.0, 0), (ten, 2), (hair_more, 1), (20.0, 3), (ten, 4)]
+  pools = pooled(listed.map(((grams, count)) => Bin { grams, count: u32(count) }))
+  expect pools.map(pool => (pool.grams, Int(pool.count))) == [(20.0, 3), (ten, 6), (hair_more, 1)]
+}
+
 test "a size that's kept in several bins gets the same plan as in one" {
   // A gram adds 0.1 to its own end's reading, and 0.03 to the other's.
   calibration = Calibration.learn(

@@ -9,6 +9,7 @@ import ./calibration { Calibration }
 import ./job { Job, Placement, is_same_place }
 import ./problem { Problem }
 import ./shortlist { Shortlist }
+import ./stock { are_same_weights, drawn_placements, pooled }
 import ./weight { Weight }
 import ./wobble { Reading, Wobble, wobbles_of }
 import ./scorer { Score, Scorer }
@@ -86,7 +87,26 @@ export fn suggest(calibration: Calibration, plain: [Reading], job: Job) -> Sugge
 
   calibration.check_plain_spin(plain)
   job.check()
-  Search { calibration, plain, job }.run(beam_width)
+
+  pools = pooled(job.stock)
+  planned = Search { calibration, plain, job: Job { ..job, stock: pools } }.run(beam_width)
+  Suggestion { ..planned, placements: drawn_placements(job, planned.placements) }
+}
+
+// Splitting a size among bins never changes a suggestion.
+pub proof fn splitting_changes_no_suggestion(
+  calibration: Calibration,
+  plain: [Reading],
+  job: Job,
+  split: Job,
+) {
+  require job.is_valid(), split.is_valid(), identical(split, Job { ..job, stock: split.stock })
+  require identical(pooled(split.stock), pooled(job.stock))
+  claim if suggest(calibration, plain, job) returns one {
+    suggest(calibration, plain, split) returns other
+      and are_same_weights(one.placements, other.placements)
+      and identical(one.predicted, other.predicted)
+  }
 }
 
 type Search { calibration: read Calibration, plain: [Reading], job: Job }

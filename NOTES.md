@@ -1,7 +1,9 @@
 # Notes
 
 ## Open questions
-None.
+- Is a gain that's only rounding still a tie if it's what meets the target? One weight may leave
+  0.30000000000000004 against a target of 0.3, where a pair that cancels out would round that down. It's
+  taken as a tie, so I get the one weight, and I'm told that the target isn't met.
 
 ## Rules that must always hold
 1. I'm only told to fit weights that are in stock, and no more of them than there are.
@@ -83,6 +85,10 @@ None.
 - A slot that's listed twice, at the same end and within a thousandth of a degree, is refused.
 - A plan that meets the target beats one that doesn't, and then fewer weights win. If none meets it, the
   quietest wins, and a tie goes to fewer weights. Finding no useful weight isn't a failure.
+- A gain that's only rounding is a tie, however quiet the drum is. So more weights, or more steps, have
+  to beat the best plan with fewer by over 1e-13 of the weights' separate effects, or of the spin if that's
+  larger. That's overall, or in any one reading if they meet the target. Rule 4 allows nothing for
+  rounding, so a plan that breaks it by a hair may still lose to the same plan with a pair that cancels out.
 - A rework lists take-offs, then moves, then fits. Take-offs and fits are in slot order. A weight that's
   taken off is scrap, and one in a slot that isn't allowed may stay or leave.
 - A rework that meets the target beats one that doesn't, and then fewer steps win, then fewer fits, then

@@ -241,7 +241,8 @@ finds a good plan, or one that meets the target, is only tested: "do nothing" wo
 
 ## What's only tested
 - The strength, angle, speed and uncertainty that are measured, on made-up signals with offsets,
-  drift, harmonics, noise, a changing speed and rounded marks.
+  drift, harmonics, noise, a changing speed and rounded marks. Two spins of one steady drum don't pass for
+  a trial, whether their rounded marks were delayed or kept in seconds, or a quarter of them slipped.
 - Noticing clipping with no range. A plain wobble that spans 4,000 of a converter's steps, at 41.3 or
   171.4 samples a turn, is refused before it loses 1% of its strength. A sine wave's peaks that are only
   flattened by those steps get through.
@@ -252,6 +253,7 @@ finds a good plan, or one that meets the target, is only tested: "do nothing" wo
 - How good the suggestions are. On small drums they equal a model that tries every plan. On large ones
   the search may miss the best plan, and so may miss a target that could be met. That's likelier if the
   uncertainties leave some readings far less room than others.
+- That no weight is fitted for a gain that's only rounding, on drums that read as little as 1e-15.
 - How good the reworks are. On 500 drums of up to 8 slots, 4 weights and 5 steps, they equal a model that
   tries every plan. Larger ones may miss the best plan, a target that could be met, or a shorter way to it.
 - The C interface, from raw samples to a second spin, under the address sanitizer. The sample station

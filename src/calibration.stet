@@ -268,8 +268,12 @@ fn Calibration.adjusted_by(self, factor: Phasor) -> Adjustment {
 
 // Weights that cancel out leave a rounding error, and a ratio to that would mean nothing.
 fn Calibration.has_effect(self, weights: [Weight]) -> Bool {
-  separately = math.sum_of(weights, weight => norm(@effects([weight])))
-  norm(@effects(weights)) > similarity.rounding * separately
+  norm(@effects(weights)) > similarity.rounding * @gross_effect(weights)
+}
+
+// Returns how much the weights could do to the readings, if none of them cancelled another.
+pub fn Calibration.gross_effect(self, weights: [Weight]) -> F64 {
+  math.sum_of(weights, weight => norm(@effects([weight])))
 }
 
 // Returns the multiple of the weights' effects that's closest to the change that they made. It's

@@ -12,7 +12,9 @@ import ./shortlist { Shortlist }
 import ./standing { Standing }
 import ./step { Bench, Step, fits_an_empty_drum, keeps_fixed, keeps_to_stock }
 import ./stock { are_same_steps, bins_change_nothing, drawn_steps, pooled }
-import ./suggestion { is_within_target, overall, spares_each_reading, suggest }
+import ./suggestion {
+  is_real_gain, is_within_target, overall, rounding, spares_each_reading, suggest,
+}
 import ./wobble { Reading, Wobble, wobbles_of }
 
 pub data Rework {
@@ -61,10 +63,6 @@ spec fn is_no_worse(answer: Rework, latest: [Reading], target: F64) -> Bool {
 // How many plans each round keeps. The time taken is in proportion to it. It's more than a
 // suggestion needs, since a good rework is often loud until its last step.
 const beam_width = 20_000
-
-// Steps can cancel out, and leave a rounding error that's in proportion to them and not to the
-// spin. Strengths count as equal if they differ by less than this fraction of the larger of those.
-const rounding = 1e-13
 
 // Plans up to `max_steps` steps for a drum that had these `weights` on in its `latest` spin: the
 // fewest that it finds to meet the job's target, or else those that leave the least vibration
@@ -229,6 +227,7 @@ fn Search.run(self, width: Size) -> Rework {
 
     if plans.is_empty() or best.meets_target { break }
 
+    shorter = copy best.predicted
     var record = best.standing()
     var shortlist = Shortlist<Plan, Plan>.new(width)
     for plan in plans {
@@ -264,7 +263,8 @@ fn Search.run(self, width: Size) -> Rework {
         if is_promising { shortlist.offer(longer, longer, score.rank()) }
         if may_win
             and @assess_if_helpful(steps) is some(helpful)
-            and helpful.standing().beats(record, slack) {
+            and helpful.standing().beats(record, slack)
+            and is_real_gain(helpful.predicted, shorter, helpful.meets_target, slack) {
           record = helpful.standing()
           best = helpful
         }

@@ -4,8 +4,8 @@ import math
 import ./phasor { Phasor }
 import ./wobble { Reading }
 
-// Powers that differ by less than this fraction count as equal. Otherwise rounding could make a
-// useless pair of opposite weights look like a gain.
+// Powers that differ by less than this fraction count as equal. That covers the rounding in a
+// score, but not what heavy weights leave when they cancel out.
 const rounding = 1e-12
 
 // Without a penalty, the search would crowd around the quietest plans even when they're all ruled

@@ -61,6 +61,10 @@ spec fn is_no_worse(suggestion: Suggestion, plain: [Reading], target: F64) -> Bo
 // How many plans each round keeps. The time taken is in proportion to it.
 const beam_width = 5000
 
+// Weights can cancel out, and leave a rounding error that's in proportion to them and not to the
+// spin. Strengths count as equal if they differ by less than this fraction of the larger of those.
+pub const rounding = 1e-13
+
 // Suggests weights for the drum whose plain spin this is: the fewest that it finds to meet the
 // job's target, or else those that leave the least vibration overall. If none would help, it
 // suggests none.
@@ -131,6 +135,7 @@ fn Search.run(self, width: Size) -> Suggestion {
     invariant @is_sound(best)
     invariant every plan in plans { @job.permits(plan) }
 
+    shorter = copy best
     var shortlist = Shortlist<List<Placement>, List<(Size, Size)>>.new(width)
     for plan in plans {
       invariant @is_sound(best)
@@ -150,7 +155,7 @@ fn Search.run(self, width: Size) -> Suggestion {
         if may_win and @assess_if_helpful(longer) is some(helpful) {
           // The score allows for rounding, so it may pass a plan that's just over the target.
           confirmed = Score { ..score, meets_target: helpful.meets_target }
-          if scorer.beats_record(confirmed) {
+          if scorer.beats_record(confirmed) and @is_worth_more_weights(helpful, shorter) {
             best = helpful
             scorer.record = confirmed
           }
@@ -183,6 +188,14 @@ fn Search.assess_if_helpful(self, plan: [Placement]) -> Suggestion? {
   if suggestion.overall_after < suggestion.overall_before { suggestion } else { none }
 }
 
+fn Search.is_worth_more_weights(self, longer: Suggestion, shorter: Suggestion) -> Bool {
+  require longer.predicted.size == shorter.predicted.size
+
+  gross = @calibration.gross_effect(weights_of(longer.placements + shorter.placements))
+  slack = rounding * max(longer.overall_before, gross)
+  is_real_gain(longer.predicted, shorter.predicted, longer.meets_target, slack)
+}
+
 fn Search.assess(self, plan: [Placement]) -> Suggestion {
   claim identical(result.placements, plan) and describes(result, @calibration, @plain, @job.target)
 
@@ -194,6 +207,15 @@ fn Search.assess(self, plan: [Placement]) -> Suggestion {
     overall_after: overall(predicted),
     meets_target: is_within_target(predicted, @plain, @job.target),
   }
+}
+
+// Tests that a longer plan is quieter than a shorter one by more than `slack`. That's overall, or
+// in any reading if it meets the target.
+pub fn is_real_gain(longer: [Wobble], shorter: [Wobble], meets_target: Bool, slack: F64) -> Bool {
+  require longer.size == shorter.size
+
+  if not meets_target { return overall(longer) < overall(shorter) - slack }
+  any at, after in longer { after.strength < shorter[at].strength - slack }
 }
 
 // Tests that no reading rises to above the target.

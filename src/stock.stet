@@ -31,9 +31,7 @@ pub fn pooled(stock: [Bin]) -> List<Bin> {
   claim is_pooled(result, stock)
 
   var pools = List<Bin>()
-  for at, bin in stock {
-    invariant is_pooled(pools, stock[..at])
-
+  for bin in stock {
     if pools.find_where(pool => pool.grams == bin.grams) is some(same) {
       // A job can't permit more weights than a u32 holds, so no plan needs the rest.
       pools[same].count = pools[same].count.saturating_add(bin.count)

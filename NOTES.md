@@ -80,15 +80,17 @@
 - Every reading counts equally in the overall figure. To make one count for more, scale its strength
   and its uncertainty in every spin.
 - Both ends draw on the same stock, and the library doesn't keep count from one call to the next.
-- Bins are only pooled if their masses are the very same. The weights of one mass are drawn in the order
-  that they're listed, so a later slot never gets one from an earlier bin.
+- Bins only count as one size if their masses are the very same. A plan's new weights are drawn from
+  them in slot order.
 - A slot that's listed twice, at the same end and within a thousandth of a degree, is refused.
 - A plan that meets the target beats one that doesn't, and then fewer weights win. If none meets it, the
   quietest wins, and a tie goes to fewer weights. Finding no useful weight isn't a failure.
 - A gain that's only rounding is a tie, however quiet the drum is. So more weights, or more steps, have
-  to beat the best plan with fewer by over 1e-13 of the weights' separate effects, or of the spin if that's
-  larger. That's overall, or in any one reading if they meet the target. Rule 4 allows nothing for
-  rounding, so a plan that breaks it by a hair may still lose to the same plan with a pair that cancels out.
+  to beat the best plan with fewer by more than rounding: overall, or in any one reading if they meet the
+  target. Rounding is 1e-13 of the spin or, if it's larger, of the weights' separate effects. In a rework
+  with weights on, it's of the largest effect that any one step could have.
+- Rule 4 allows nothing for rounding. So a plan that breaks it by a hair is ruled out, and the same plan
+  with a pair that cancels out may be given, if that happens to round the other way.
 - A rework lists take-offs, then moves, then fits. Take-offs and fits are in slot order. A weight that's
   taken off is scrap, and one in a slot that isn't allowed may stay or leave.
 - A rework that meets the target beats one that doesn't, and then fewer steps win, then fewer fits, then

@@ -11,7 +11,7 @@ spec fn total(stock: [Bin], grams: F64) -> Int {
   stock.sum(bin => if bin.grams == grams { Int(bin.count) } else { 0 })
 }
 
-// Each mass is listed once, with all that there is of it, or with more than any job could use.
+// Each mass is listed once, with all that there is of it, or as many as any job could use.
 spec fn is_pooled(pools: [Bin], stock: [Bin]) -> Bool {
   every i in 0..pools.size {
     every j in 0..i { pools[j].grams != pools[i].grams }

@@ -1,7 +1,8 @@
 // What the claims on `measure` mean by a recording that's whole or broken.
 //
-// These spell out the figures in NOTES.md and share no code with `measure`, so that a change to one
-// of its constants or helpers can't move them too. Turn `at` is the one that ends at mark `at`.
+// These spell out the figures in README.md and NOTES.md. They share no code with `measure`, so that
+// a change to one of its constants or helpers can't move them too. Turn `at` is the one that ends
+// at mark `at`.
 
 pub spec fn is_sound(samples: [F64], sample_rate: F64, marks: [F64]) -> Bool {
   has_usable_numbers(samples, sample_rate)

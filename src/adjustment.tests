@@ -1,10 +1,10 @@
 // Tests `Calibration.adjust`, and the calls that take the calibration that it makes.
 
 import random
-import ./calibration { Adjustment, Calibration, Tolerances, Trial }
+import ./calibration { Adjustment, Tolerances, Trial }
 import ./drums {
-  Drum, Response, are_alike, back, eight_slot_job, fit, front, loose, random_drum, spin, take_off,
-  two_reading_calibration,
+  Drum, Probe, Response, are_alike, back, eight_slot_job, fit, front, loose, random_drum, silent,
+  spin, take_off, two_reading_calibration,
 }
 import ./job { Bin, Job }
 import ./problem { Problem, SpinItem }
@@ -12,8 +12,6 @@ import ./rework { rework }
 import ./suggestion { suggest }
 import ./weight { Weight }
 import ./wobble { Reading, Wobble }
-
-fn silent(rpm: F64 = 1000.0) -> List<Reading> { spin((0.0, 0.0), rpm: rpm) }
 
 // Adjusts a calibration in which a gram adds 0.1, at its own angle, to its own end's reading.
 fn adjusted(plain: [Reading], weights: [Weight], readings: [Reading]) -> Adjustment {
@@ -174,12 +172,8 @@ test "a faster spin doesn't pass for the effect of a weight that fell off" {
 
 test "the tolerances that were learned last through any number of adjustments" {
   weights = [front(10.0, 0.0)]
-  var current = Calibration.learn(
-    silent(),
-    Trial { weights, readings: spin((1.0, 0.0)) },
-    Trial { weights: [back(10.0, 0.0)], readings: spin((0.0, 0.0), (1.0, 0.0)) },
-    Tolerances { speed: 0.05, repeatability: 0.1 },
-  )
+  tolerances = Tolerances { speed: 0.05, repeatability: 0.1 }
+  var current = two_reading_calibration(tolerances: tolerances)
 
   // With each spin in doubt by 10%, a reading of 7 has to rise to over 13.
   plain = spin((7.0, 0.0), rpm: 1049.0)
@@ -325,12 +319,9 @@ test "when no pair fits exactly, it scales and turns by the closest, unless that
 }
 
 test "whatever is adjusted at the ends of the ranges, however often, gives finite answers" {
-  (at_front, at_back) = (each(1e-29, 1e30), each(1e-29, 1e30))
-  var current = Calibration.learn(
-    silent(),
-    Trial { weights: [front(each(1e-6, 1e6), 0.0)], readings: spin((at_front, 0.0)) },
-    Trial { weights: [back(each(1e-6, 1e6), 0.0)], readings: spin((0.0, 0.0), (at_back, 0.0)) },
-    Tolerances {},
+  var current = two_reading_calibration(
+    Probe { grams: each(1e-6, 1e6), near: each(1e-29, 1e30) },
+    Probe { grams: each(1e-6, 1e6), near: each(1e-29, 1e30) },
   )
 
   // These two trials push the effects as high and as low as they can go.

@@ -1,7 +1,7 @@
 import random
 import ./drums {
-  Drum, are_alike, back, front, random_drum, seeded_drum, simple_drum, two_reading_calibration,
-  two_readings,
+  Drum, are_alike, back, front, random_drum, seeded_drum, simple_drum, spin,
+  two_reading_calibration,
 }
 import ./phasor { difference, norm }
 
@@ -10,10 +10,11 @@ type Spins { plain: List<Reading>, first: List<Reading>, second: List<Reading> }
 const first_weights: List<Weight> = [Weight { end: :front, angle: 0.0, grams: 50.0 }]
 const second_weights: List<Weight> = [Weight { end: :back, angle: 90.0, grams: 50.0 }]
 
-fn good_spins() -> Spins {
-  drum = seeded_drum(1)
+fn spins_of(drum: Drum) -> Spins {
   Spins { plain: drum.spin(), first: drum.spin(first_weights), second: drum.spin(second_weights) }
 }
+
+fn good_spins() -> Spins { spins_of(seeded_drum(1)) }
 
 fn Spins.learn(self, tolerances: Tolerances = Tolerances {}) -> Calibration {
   first = Trial { weights: first_weights, readings: @first }
@@ -76,7 +77,7 @@ test "a balanced drum's ideal correction weighs nothing" {
 }
 
 test "the ideal correction can be predicted when one end needs nothing" {
-  (calibration, plain) = (two_reading_calibration(), two_readings(1.0, 0.0))
+  (calibration, plain) = (two_reading_calibration(), spin((1.0, 0.0)))
   ideal = calibration.ideal_correction(plain)
   expect ideal.front.grams.is_near(10.0, 1e-9) and ideal.front.angle.is_near(180.0, 1e-9)
   expect ideal.back.grams == 0.0
@@ -326,12 +327,7 @@ test "ends that affect every reading in nearly the same proportion are refused" 
 test "ends that act alike are refused even if the rig is said to repeat all but exactly" {
   var drum = seeded_drum(1)
   for edit response in drum.responses { response.back = response.front }
-  spins = Spins {
-    plain: drum.spin(),
-    first: drum.spin(first_weights),
-    second: drum.spin(second_weights),
-  }
-
+  spins = spins_of(drum)
   expect spins.learn(Tolerances { repeatability: 1e-20 }) fails :trials_too_similar
 }
 
@@ -348,12 +344,7 @@ test "no tolerance lets ends that act alike pass for different, in any unit" {
     }
   }
 
-  spins = Spins {
-    plain: drum.spin(),
-    first: drum.spin(first_weights),
-    second: drum.spin(second_weights),
-  }
-
+  spins = spins_of(drum)
   repeatability = each(1e-9, 1e-14, 1e-16, 1e-300)
   expect spins.learn(Tolerances { repeatability }) fails :trials_too_similar
 }
@@ -371,12 +362,7 @@ test "no errors within the uncertainties let ends that act alike pass for differ
     }
 
     // One spin is far noisier than the others, and its errors are twice what it admits to.
-    var spins = Spins {
-      plain: drum.spin(),
-      first: drum.spin(first_weights),
-      second: drum.spin(second_weights),
-    }
-
+    var spins = spins_of(drum)
     edit noisy = match rng.below(3) {
       0 => spins.plain
       1 => spins.first

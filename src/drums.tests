@@ -61,32 +61,39 @@ pub fn simple_drum(flaws: [Weight]) -> Drum {
   Drum { responses, flaws }
 }
 
-// A spin of two sensors at 1000 rpm, which both peak at the mark.
-pub fn two_readings(at_front: F64, at_back: F64, front_uncertainty: F64 = 0.0) -> List<Reading> {
-  [
-    Reading { rpm: 1000.0, wobble: wobble(at_front, 0.0), uncertainty: front_uncertainty },
-    Reading { rpm: 1000.0, wobble: wobble(at_back, 0.0), uncertainty: 0.0 },
-  ]
-}
-
-// The same, at any angles. Each pair is a strength and an angle.
+// A spin of two sensors. Each pair is a strength and an angle.
 pub fn spin(
   at_front: (F64, F64),
   at_back: (F64, F64) = (0.0, 0.0),
+  front_uncertainty: F64 = 0.0,
   rpm: F64 = 1000.0,
 ) -> List<Reading> {
-  [at_front, at_back].map(((strength, angle)) => {
-    Reading { rpm, wobble: wobble(strength, angle), uncertainty: 0.0 }
-  })
+  [
+    Reading { rpm, wobble: wobble(at_front.0, at_front.1), uncertainty: front_uncertainty },
+    Reading { rpm, wobble: wobble(at_back.0, at_back.1), uncertainty: 0.0 },
+  ]
 }
 
-// Each of those sensors feels only its own end, and reads 1 for 10 grams.
-pub fn two_reading_calibration(rpm: F64 = 1000.0) -> Calibration {
+pub fn silent(rpm: F64 = 1000.0) -> List<Reading> { spin((0.0, 0.0), rpm: rpm) }
+
+// A trial with one weight at 0 degrees, which its own end's sensor reads as `near`, and the other
+// end's as `far`.
+pub data Probe { grams: F64 = 10.0, near: F64 = 1.0, far: F64 = 0.0 }
+
+// By default, a gram adds 0.1, at its own angle, to its own end's reading alone.
+pub fn two_reading_calibration(
+  at_front: Probe = Probe {},
+  at_back: Probe = Probe {},
+  rpm: F64 = 1000.0,
+  tolerances: Tolerances = Tolerances {},
+) -> Calibration {
+  with_front = spin((at_front.near, 0.0), (at_front.far, 0.0), rpm: rpm)
+  with_back = spin((at_back.far, 0.0), (at_back.near, 0.0), rpm: rpm)
   Calibration.learn(
-    spin((0.0, 0.0), rpm: rpm),
-    Trial { weights: [front(10.0, 0.0)], readings: spin((1.0, 0.0), rpm: rpm) },
-    Trial { weights: [back(10.0, 0.0)], readings: spin((0.0, 0.0), (1.0, 0.0), rpm) },
-    Tolerances {},
+    silent(rpm),
+    Trial { weights: [front(at_front.grams, 0.0)], readings: with_front },
+    Trial { weights: [back(at_back.grams, 0.0)], readings: with_back },
+    tolerances,
   )
 }
 
@@ -163,4 +170,13 @@ pub fn are_alike(predicted: [Wobble], measured: [Reading]) -> Bool {
   }
 
   true
+}
+
+pub fn has_strengths(predicted: [Wobble], at_front: F64, at_back: F64) -> Bool {
+  predicted[0].strength.is_near(at_front, 1e-9) and predicted[1].strength.is_near(at_back, 1e-9)
+}
+
+// The models' own overall figure, which is kept apart from the library's in order to check it.
+pub fn loudness(readings: [Reading]) -> F64 {
+  (readings.sum(reading => reading.wobble.strength.powi(2)) / F64(readings.size)).sqrt()
 }

@@ -1,7 +1,7 @@
 // Compares suggestions with a model that tries every plan, and spins the made-up drum with each.
 
 import random
-import ./drums { Drum, are_alike, random_drum }
+import ./drums { Drum, are_alike, loudness, random_drum }
 import ./job { Bin, Job, Slot }
 import ./suggestion { suggest }
 import ./weight { End, Weight }
@@ -46,10 +46,6 @@ fn weights_in(job: Job, filling: Filling) -> List<Weight> {
   }
 
   weights
-}
-
-fn loudness(spin: [Reading]) -> F64 {
-  (spin.sum(reading => reading.wobble.strength.powi(2)) / F64(spin.size)).sqrt()
 }
 
 type Outcome { meets_target: Bool, count: Int, loudness: F64 }

@@ -1,6 +1,6 @@
 import ./drums {
-  eight_slot_job, fit, fixed, loose, move, plenty, rings, seeded_drum, spin, take_off,
-  two_reading_calibration, wobble,
+  eight_slot_job, fit, fixed, has_strengths, loose, move, plenty, rings, seeded_drum, spin,
+  take_off, two_reading_calibration, wobble,
 }
 import ./job { Bin, Slot }
 import ./problem { SpinItem }
@@ -22,14 +22,10 @@ fn permitting(max_weights: u32) -> Job { Job { ..eight_slot_job(), max_weights }
 
 fn no_stock() -> Job { Job { ..eight_slot_job(), stock: [] } }
 
-fn Rework.predicts(self, at_front: F64, at_back: F64) -> Bool {
-  @predicted[0].strength.is_near(at_front, 1e-9) and @predicted[1].strength.is_near(at_back, 1e-9)
-}
-
 test "taking a weight off beats fitting one opposite, even from a slot that isn't allowed" {
   answer = reworked([loose(10.0, 0)], spin((1.0, 0.0)), blocked: [0][..each(0, 1)])
   expect answer.steps == [take_off(10.0, 0)] and answer.weights == []
-  expect answer.predicts(0.0, 0.0) and answer.meets_target
+  expect has_strengths(answer.predicted, 0.0, 0.0) and answer.meets_target
 }
 
 test "a fixed weight stays, and counts against the limit" {
@@ -38,26 +34,27 @@ test "a fixed weight stays, and counts against the limit" {
   expect answer.weights == [fixed(10.0, 0), loose(10.0, 2)]
 
   full = reworked([fixed(10.0, 0)], spin((1.0, 0.0)), permitting(1))
-  expect full.steps == [] and full.predicts(1.0, 0.0) and not full.meets_target
+  expect full.steps == [] and has_strengths(full.predicted, 1.0, 0.0) and not full.meets_target
 }
 
 test "a weight of any size can move to the other end, if the slot is allowed" {
   latest = spin((0.7, 0.0), (0.7, 270.0))
   answer = reworked([loose(7.0, 0)], latest)
-  expect answer.steps == [move(7.0, 0, 5)] and answer.predicts(0.0, 0.0)
+  expect answer.steps == [move(7.0, 0, 5)] and has_strengths(answer.predicted, 0.0, 0.0)
   expect answer.overall_before.is_near(0.7, 1e-9) and answer.overall_after.is_near(0.0, 1e-9)
 
   blocked = reworked([loose(7.0, 0)], latest, blocked: [5])
-  expect blocked.steps == [take_off(7.0, 0)] and blocked.predicts(0.0, 0.7)
+  expect blocked.steps == [take_off(7.0, 0)] and has_strengths(blocked.predicted, 0.0, 0.7)
   expect not blocked.meets_target
 }
 
 test "a weight that's too heavy is offset, or replaced if there's no room for another" {
   answer = reworked([loose(10.0, 2)], spin((0.5, 180.0)))
-  expect answer.steps == [fit(5.0, 0, bin: 1)] and answer.predicts(0.0, 0.0)
+  expect answer.steps == [fit(5.0, 0, bin: 1)] and has_strengths(answer.predicted, 0.0, 0.0)
 
   replaced = reworked([loose(10.0, 2)], spin((0.5, 180.0)), permitting(1))
-  expect replaced.steps == [take_off(10.0, 2), fit(5.0, 2, bin: 1)] and replaced.predicts(0.0, 0.0)
+  expect replaced.steps == [take_off(10.0, 2), fit(5.0, 2, bin: 1)]
+    and has_strengths(replaced.predicted, 0.0, 0.0)
 }
 
 test "a weight stays if taking it off would only turn the wobble around" {
@@ -68,7 +65,8 @@ test "a weight stays if taking it off would only turn the wobble around" {
 
 test "a move comes after the one that empties its slot" {
   answer = reworked([loose(10.0, 0), loose(3.0, 4)], spin((1.0, 0.0), (0.4, 180.0)), no_stock())
-  expect answer.steps == [move(3.0, 4, 6), move(10.0, 0, 4)] and answer.predicts(0.0, 0.0)
+  expect answer.steps == [move(3.0, 4, 6), move(10.0, 0, 4)]
+    and has_strengths(answer.predicted, 0.0, 0.0)
 }
 
 test "two weights can't trade places" {
@@ -76,7 +74,7 @@ test "two weights can't trade places" {
   answer =
     reworked([loose(10.0, 0), loose(3.0, 4)], latest, no_stock(), blocked: [1, 2, 3, 5, 6, 7])
   expect answer.steps == [take_off(3.0, 4), move(10.0, 0, 4)]
-  expect answer.predicts(0.3, 0.0) and not answer.meets_target
+  expect has_strengths(answer.predicted, 0.3, 0.0) and not answer.meets_target
 }
 
 test "the target counts the latest spin's uncertainty" {
@@ -86,7 +84,7 @@ test "the target counts the latest spin's uncertainty" {
 
   latest[0].uncertainty = 0.05
   doubtful = reworked([loose(1.0, 0)], latest)
-  expect doubtful.steps == [take_off(1.0, 0)] and doubtful.predicts(0.02, 0.0)
+  expect doubtful.steps == [take_off(1.0, 0)] and has_strengths(doubtful.predicted, 0.02, 0.0)
   expect doubtful.meets_target
 }
 
@@ -95,10 +93,12 @@ test "a drum with nothing on gets as many weights as there are steps" {
   expect reworked([], latest).steps == [fit(10.0, 2, bin: 0), fit(5.0, 7, bin: 1)]
 
   one = reworked([], latest, max_steps: 1)
-  expect one.steps == [fit(10.0, 2, bin: 0)] and one.predicts(0.0, 0.5) and not one.meets_target
+  expect one.steps == [fit(10.0, 2, bin: 0)]
+    and has_strengths(one.predicted, 0.0, 0.5)
+    and not one.meets_target
 
   idle = reworked([], latest, max_steps: 0)
-  expect idle.steps == [] and idle.predicts(1.0, 0.5) and not idle.meets_target
+  expect idle.steps == [] and has_strengths(idle.predicted, 1.0, 0.5) and not idle.meets_target
 }
 
 test "with nothing on and enough steps, it's the suggestion" {

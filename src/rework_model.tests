@@ -1,7 +1,7 @@
 // Compares reworks with a model that tries every plan, and spins the made-up drum after each.
 
 import random
-import ./drums { Drum, are_alike, loose, random_drum, rings }
+import ./drums { Drum, are_alike, loose, loudness, random_drum, rings }
 import ./job { Bin, Job, Slot }
 import ./mounted { Mounted }
 import ./rework { Rework, rework }
@@ -120,10 +120,6 @@ fn Case.is_possible(self, plan: Plan) -> Bool {
 
   plan.steps <= @max_steps
     and plan.on.all(weight => plan.on.count(other => other.slot == weight.slot) == 1)
-}
-
-fn loudness(spin: [Reading]) -> F64 {
-  (spin.sum(reading => reading.wobble.strength.powi(2)) / F64(spin.size)).sqrt()
 }
 
 type Outcome { meets_target: Bool, steps: Int, fits: Int, loudness: F64 }

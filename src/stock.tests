@@ -1,8 +1,9 @@
 // Tests that a plan depends on what's in stock, and not on how that's shared among bins.
 
 import random
-import ./calibration { Calibration, Tolerances, Trial }
-import ./drums { back, fixed, front, loose, random_drum, rings, spin, two_reading_calibration }
+import ./drums {
+  Probe, back, fixed, front, loose, random_drum, rings, spin, two_reading_calibration,
+}
 import ./job { Bin, Job }
 import ./rework { rework }
 import ./step { Fit, Step }
@@ -17,13 +18,7 @@ test "each mass is pooled where it first appears, even if that bin is empty" {
 
 test "a size that's kept in several bins gets the same plan as in one" {
   // A gram adds 0.1 to its own end's reading, and 0.03 to the other's.
-  calibration = Calibration.learn(
-    spin((0.0, 0.0)),
-    Trial { weights: [front(10.0, 0.0)], readings: spin((1.0, 0.0), (0.3, 0.0)) },
-    Trial { weights: [back(10.0, 0.0)], readings: spin((0.3, 0.0), (1.0, 0.0)) },
-    Tolerances {},
-  )
-
+  calibration = two_reading_calibration(Probe { far: 0.3 }, Probe { far: 0.3 })
   (plain, sizes) = (spin((7.0, 80.0), (9.0, 320.0)), [5.0, 10.0, 20.0, 40.0])
   split = sizes.flat_map(grams => List.filled(4, Bin { grams, count: 3 }))
   job = Job { slots: rings(24), stock: split, max_weights: 6, target: 0.3 }

@@ -1,6 +1,6 @@
 import ./drums {
-  Drum, Response, are_alike, back, front, plenty, rings, seeded_drum, simple_drum,
-  two_reading_calibration, two_readings, wobble,
+  Drum, Response, are_alike, back, front, has_strengths, plenty, rings, seeded_drum, simple_drum,
+  spin, two_reading_calibration, wobble,
 }
 import ./job { Bin, Slot }
 import ./problem { SpinItem }
@@ -103,36 +103,34 @@ fn small_job(target: F64) -> Job {
   Job { slots: three_slots, stock: three_weights, max_weights: 3, target }
 }
 
-fn Suggestion.predicts(self, at_front: F64, at_back: F64) -> Bool {
-  @predicted[0].strength.is_near(at_front, 1e-9) and @predicted[1].strength.is_near(at_back, 1e-9)
-}
-
 test "a reading of 0.1, give or take 50, doesn't meet a target of 0.3" {
-  plain = two_readings(0.1, 0.1, front_uncertainty: 50.0)
+  plain = spin((0.1, 0.0), (0.1, 0.0), front_uncertainty: 50.0)
   suggestion = suggest(two_reading_calibration(), plain, Job { ..small_job(0.3), stock: [] })
-  expect suggestion.weights() == [] and suggestion.predicts(0.1, 0.1)
+  expect suggestion.weights() == [] and has_strengths(suggestion.predicted, 0.1, 0.1)
   expect suggestion.overall_before.is_near(0.1, 1e-9)
     and suggestion.overall_after.is_near(0.1, 1e-9)
   expect not suggestion.meets_target
 }
 
 test "a strength and an uncertainty that add up to the target meet it" {
-  plain = two_readings(0.25, 0.1, front_uncertainty: 0.25)
+  plain = spin((0.25, 0.0), (0.1, 0.0), front_uncertainty: 0.25)
   suggestion = suggest(two_reading_calibration(), plain, small_job(0.5))
   expect suggestion.weights() == [] and suggestion.meets_target
 }
 
 test "more weights are fitted where it takes more to leave room for the uncertainty" {
   (calibration, job) = (two_reading_calibration(), small_job(0.3))
-  plain = two_readings(1.25, 0.0, front_uncertainty: 0.1)
+  plain = spin((1.25, 0.0), front_uncertainty: 0.1)
   three = suggest(calibration, plain, job)
   expect three.weights() == [front(2.0, 120.0), front(10.0, 180.0), front(2.0, 240.0)]
-  expect three.predicts(0.05, 0.0) and three.meets_target
+  expect has_strengths(three.predicted, 0.05, 0.0) and three.meets_target
 
   one = suggest(calibration, plain, Job { ..job, max_weights: 1 })
-  expect one.weights() == [front(10.0, 180.0)] and one.predicts(0.25, 0.0) and not one.meets_target
+  expect one.weights() == [front(10.0, 180.0)]
+    and has_strengths(one.predicted, 0.25, 0.0)
+    and not one.meets_target
 
-  certain = suggest(calibration, two_readings(1.25, 0.0), job)
+  certain = suggest(calibration, spin((1.25, 0.0)), job)
   expect certain.weights() == [front(10.0, 180.0)] and certain.meets_target
 }
 
@@ -260,7 +258,7 @@ test "a very quiet drum isn't told to take weights that cancel out" {
     target: 0.0,
   }
 
-  plain = two_readings(each(0.003, 0.0003, 0.000003), 0.0)
+  plain = spin((each(0.003, 0.0003, 0.000003), 0.0))
   expect suggest(two_reading_calibration(), plain, job).placements == []
   expect rework(two_reading_calibration(), plain, job, 6, []).steps == []
 }
@@ -268,6 +266,7 @@ test "a very quiet drum isn't told to take weights that cancel out" {
 test "a very quiet drum still gets a light weight that helps, and no others" {
   stock = [Bin { grams: 50.0, count: 99 }, Bin { grams: 0.02, count: 1 }]
   job = Job { slots: rings(4), stock, max_weights: 6, target: 0.0 }
-  suggestion = suggest(two_reading_calibration(), two_readings(0.003, 0.0), job)
-  expect suggestion.weights() == [front(0.02, 180.0)] and suggestion.predicts(0.001, 0.0)
+  suggestion = suggest(two_reading_calibration(), spin((0.003, 0.0)), job)
+  expect suggestion.weights() == [front(0.02, 180.0)]
+    and has_strengths(suggestion.predicted, 0.001, 0.0)
 }

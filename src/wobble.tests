@@ -269,7 +269,7 @@ fn expect_only_a_real_trial_to_count(marks: [F64], lead: F64, trial_lead: F64) {
   second = Trial { weights: [back(10.0, 0.0)], readings: marked_spin(marks, lead, 10.0, 11.0) }
   tolerances = Tolerances {}
   expect Calibration.learn(plain, forgotten, second, tolerances) fails :trial_too_weak(:first_trial)
-  expect two_reading_calibration(1200.0).adjust(plain, forgotten) fails :trial_too_weak(:trial)
+  expect two_reading_calibration(rpm: 1200.0).adjust(plain, forgotten) fails :trial_too_weak(:trial)
   _ = Calibration.learn(plain, real, second, tolerances)
 }
 

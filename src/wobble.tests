@@ -1,41 +1,5 @@
 import random
-import ./calibration { Calibration, Tolerances, Trial }
-import ./drums { back, front, two_reading_calibration }
-import ./similarity
-
-type Recording { samples: List<F64>, marks: List<F64> }
-
-// Records a drum that starts at `period` samples a turn, and gains `speedup` of that speed with
-// each such period. `signal` is given the radians that the drum has turned since its first mark.
-fn record(
-  turns: Int,
-  period: F64,
-  signal: fn(F64) -> F64,
-  speedup: F64 = 0.0,
-  lead: F64 = 2.3,
-) -> Recording {
-  marks = List.filled_by(turns + 1, turn => {
-    lead + period * 2.0 * F64(turn) / (1.0 + (1.0 + 2.0 * speedup * F64(turn)).sqrt())
-  })
-
-  var samples = List<F64>()
-  while F64(samples.size) < marks[turns] + 5.0 {
-    time = (F64(samples.size) - lead) / period
-    samples.push(signal(tau * (time + speedup * time * time / 2.0)))
-  }
-
-  Recording { samples, marks }
-}
-
-fn Recording.measured(self) -> Reading { measure(@samples, 1000.0, @marks) }
-
-fn wave(strength: F64, peak: F64, angle: F64) -> F64 {
-  strength * (angle - peak.to_radians()).cos()
-}
-
-fn error(reading: Reading, strength: F64, angle: F64) -> F64 {
-  reading.wobble.phasor().minus(Phasor.polar(strength, angle)).length()
-}
+import ./signals { error, record, wave }
 
 test "a clean wobble is measured exactly, whatever the sensor's offset" {
   period = each(3.01, 4.0, 7.3, 42.857, 500.0)
@@ -143,202 +107,11 @@ test "a balanced drum has no wobble, however faintly its sensor hums" {
   expect reading.wobble.strength < 1e-14 and reading.uncertainty < 1e-14
 }
 
-test "a wobble that's clipped is refused, at either end of the sensor's range" {
-  period = each(12.0, 16.4, 20.0, 50.0, 83.7, 400.0)
-  (low, high) = each((-0.5, 0.5), (-2.0, 0.5), (-0.5, 2.0), (-0.001, 0.001))
-  expect record(20, period, angle => angle.cos().clamp(low, high)).measured() fails :clipped
-}
-
-test "clipping is refused before it costs a wobble 1% of its strength" {
-  // The converter has 2,000 steps from zero to the wobble's peak.
-  (period, limit, noise) = (each(41.3, 171.4), 2000 - 20 * each(0..15), each(0.0, 1.0, 20.0))
-  var rng = random.new(1)
-  recording = record(30, period, angle => {
-    (2000.0 * angle.cos() + noise * rng.normal()).round().clamp(-F64(limit), F64(limit))
-  })
-
-  reading = recording.measured() catch :clipped { return }
-  expect error(reading, 2000.0, 0.0) < 20.0
-}
-
-test "a hum that's clipped is refused, even if each of its peaks is a single sample" {
-  (period, limit) = (each(10.3, 20.0, 41.3), each(2.0, 8.0))
-  var rng = random.new(1)
-  recording = record(30, period, angle => {
-    (angle.cos() + wave(9.0, 0.0, 4.37 * angle) + 0.01 * rng.normal()).clamp(-limit, limit)
-  })
-
-  expect recording.measured() fails :clipped
-}
-
-test "a clean wave that hits the same peak on every turn isn't taken for clipping" {
-  (period, multiple, start) = (each(4..50), each(1.0, 2.0, 3.0), each(0.0, 0.5))
-  samples =
-    List.filled_by(40 * period, at => (multiple * tau * (start + F64(at)) / F64(period)).cos())
-  _ = measure(samples, 1000.0, List.filled_by(41, turn => F64(turn * period)))
-}
-
-test "a peak that's only flattened by a converter's steps isn't taken for clipping" {
-  (period, strength) = (each(8.0, 20.0, 41.3, 400.0), each(3.0, 10.49, 100.3, 2000.0))
-  (noise, harmonic) = (each(0.0, 0.1, 1.0), each(0.0, 0.5))
-  var rng = random.new(1)
-  var recording = record(30, period, angle => {
-    signal = wave(strength, 40.0, angle) + wave(harmonic * strength, 10.0, 2.0 * angle)
-    2048.0 + signal + noise * rng.normal()
-  })
-
-  smooth = recording.measured().wobble
-  for edit sample in recording.samples { sample = sample.round() }
-  expect error(recording.measured(), smooth.strength, smooth.angle) < 0.5
-}
-
 test "a sensor may be clipped or stuck outside the marks" {
   var recording = record(5, 20.0, angle => angle.cos())
   recording.samples = List.filled(100, 9.0) + recording.samples + List.filled(100, -9.0)
   for edit mark in recording.marks { mark += 100.0 }
   expect error(recording.measured(), 1.0, 0.0) < 1e-9
-}
-
-test "marks may be rounded to whole samples" {
-  var recording = record(200, 8.37, angle => wave(1.0, 40.0, angle))
-  for edit mark in recording.marks { mark = mark.round() }
-  expect error(recording.measured(), 1.0, 40.0) < 0.03
-}
-
-test "the uncertainty covers what rounding the marks does, at any speed" {
-  // A station may report the nearest sample, or the middle of the gap in which it saw the mark.
-  (turns, shift) = (each(2, 5, 40), each(0.0, 0.5))
-  var rng = random.new(1)
-  for _ in 0..300 {
-    // The errors don't average out if a few turns make nearly a whole number of samples.
-    parts = rng.between(1, 5)
-    period = F64(rng.between(10 * parts, 60 * parts)) / F64(parts) + rng.float().powi(8)
-    peak = 360.0 * rng.float()
-    var recording = record(turns, period, angle => wave(3.0, peak, angle), lead: 2.0 + rng.float())
-    for edit mark in recording.marks { mark = (mark - shift).round() + shift }
-    reading = recording.measured()
-    expect error(reading, 3.0, peak) <= reading.uncertainty
-  }
-}
-
-test "rounded marks cost little certainty where their errors average out" {
-  // Half a sample would be 7% of the strength.
-  (period, speedup) = each((42.87, 0.0), (43.0, 0.0001), (43.0, -0.0001))
-  var recording = record(70, period, angle => wave(1.0, 40.0, angle), speedup)
-  for edit mark in recording.marks { mark = mark.round() }
-  reading = recording.measured()
-  expect error(reading, 1.0, 40.0) <= reading.uncertainty < 0.02
-}
-
-// Reads two sensors at exactly 50 samples a turn, with the marks rounded to whole samples.
-fn rounded_spin(at_front: F64, at_back: F64, lead: F64) -> List<Reading> {
-  [at_front, at_back].map(strength => {
-    var recording = record(60, 50.0, angle => wave(strength, 40.0, angle), lead: lead)
-    for edit mark in recording.marks { mark = mark.round() }
-    recording.measured()
-  })
-}
-
-test "marks that round the other way don't pass for the effect of a forgotten trial weight" {
-  plain = rounded_spin(5.0, 1.0, 2.4)
-  forgotten = Trial { weights: [front(50.0, 0.0)], readings: rounded_spin(5.0, 1.0, 2.6) }
-  second = Trial { weights: [back(50.0, 0.0)], readings: rounded_spin(5.0, 9.0, 2.4) }
-  tolerances = Tolerances {}
-  expect Calibration.learn(plain, forgotten, second, tolerances) fails :trial_too_weak(:first_trial)
-}
-
-// Reads two sensors for 3,000 samples, on a drum that first passes its mark at `lead`.
-fn marked_spin(
-  marks: [F64],
-  lead: F64,
-  at_front: F64,
-  at_back: F64 = 1.0,
-  period: F64 = 50.0,
-) -> List<Reading> {
-  [at_front, at_back].map(strength => {
-    samples = List.filled_by(3000, at => strength * (tau * (F64(at) - lead) / period).cos())
-    measure(samples, 1000.0, marks)
-  })
-}
-
-// The first trial's drum passes its mark at `trial_lead`, and the others' at `lead`.
-fn expect_only_a_real_trial_to_count(marks: [F64], lead: F64, trial_lead: F64) {
-  plain = marked_spin(marks, lead, 10.0)
-  forgotten = Trial { weights: [front(10.0, 0.0)], readings: marked_spin(marks, trial_lead, 10.0) }
-  real = Trial { weights: [front(10.0, 0.0)], readings: marked_spin(marks, trial_lead, 20.0) }
-  second = Trial { weights: [back(10.0, 0.0)], readings: marked_spin(marks, lead, 10.0, 11.0) }
-  tolerances = Tolerances {}
-  expect Calibration.learn(plain, forgotten, second, tolerances) fails :trial_too_weak(:first_trial)
-  expect two_reading_calibration(rpm: 1200.0).adjust(plain, forgotten) fails :trial_too_weak(:trial)
-  _ = Calibration.learn(plain, real, second, tolerances)
-}
-
-test "a forgotten trial weight is refused if marks were kept in seconds, or had a delay taken off" {
-  marks = each(
-    List.filled_by(60, turn => F64(1 + 50 * turn) / 1000.0 * 1000.0),
-    List.filled_by(60, turn => 0.7 + F64(50 * turn)),
-  )
-
-  expect_only_a_real_trial_to_count(marks, 0.05, 0.95)
-  reading = marked_spin(marks, 0.05, 10.0)[0]
-  expect reading.wobble.strength.is_near(10.0, 0.005) and reading.uncertainty.is_near(0.63, 0.005)
-}
-
-test "a forgotten trial weight is refused if one mark is late and another early" {
-  var marks = List.filled_by(60, turn => F64(2 + 50 * turn))
-  (marks[20], marks[40]) = (1003.0, 2001.0)
-  expect_only_a_real_trial_to_count(marks, 1.55, 2.45)
-  expect 0.62 < marked_spin(marks, 1.55, 10.0)[0].uncertainty < 0.7
-}
-
-test "marks that slip cost little certainty if turns aren't a whole number of samples" {
-  var marks = List.filled_by(60, turn => 2.04 + 50.3 * F64(turn))
-  expect marked_spin(marks, 2.04, 10.0, period: 50.3)[0].uncertainty < 0.001
-
-  for edit mark in marks { mark = mark.round() }
-  marks[20] += 1.0
-  marks[40] -= 1.0
-  expect marked_spin(marks, 2.04, 10.0, period: 50.3)[0].uncertainty.is_near(0.08, 0.005)
-}
-
-// Spins one drum twice, with each mark noticed at the next sample and then passed through `report`.
-// The second spin mustn't pass for a trial.
-fn expect_the_same_drum(
-  turns: Int,
-  period: F64,
-  edit rng: random.Rng,
-  report: fn(List<F64>) -> List<F64>,
-) {
-  spins = List.filled_by(2, _ => {
-    var recording = record(turns, period, angle => wave(10.0, 40.0, angle), lead: 3.0 + rng.float())
-    recording.marks = report(recording.marks.map(mark => mark.ceil()))
-    List.filled(2, recording.measured())
-  })
-
-  expect not similarity.differs_from_plain(spins[1], spins[0], 1e-12)
-}
-
-test "rounding never passes for a trial, whatever the station then does to its marks" {
-  var rng = random.new(each(0..400)), noise = random.new(1)
-  parts = rng.between(1, 4)
-  period = F64(rng.between(10 * parts, 60 * parts)) / F64(parts) + rng.float().powi(8)
-
-  // It takes off a delay, and keeps the marks in seconds, perhaps to just a few decimal places.
-  (delay, rate, blur) = (2.0 * rng.float(), 1000.0 + 44_000.0 * rng.float(), each(0.0, 0.009))
-  expect_the_same_drum(rng.between(2, 60), period, edit rng, marks => {
-    marks.map(mark => (mark - delay + blur * noise.float()) / rate * rate)
-  })
-}
-
-test "rounding never passes for a trial, though up to a quarter of the marks slip" {
-  var rng = random.new(each(0..400)), noise = random.new(1)
-  (period, delay) = (F64(rng.between(30, 100)), each(0.0, 0.3))
-  expect_the_same_drum(rng.between(3, 60), period, edit rng, marks => {
-    var slips = List.filled(marks.size, 0.0)
-    for at in 0..noise.below(marks.size / 4 + 1) { slips[at] = F64(2 * noise.below(2) - 1) }
-    noise.shuffle(edit slips)
-    List.filled_by(marks.size, at => marks[at] + slips[at] - delay)
-  })
 }
 
 test "a missed or a doubled mark is refused" {
@@ -428,154 +201,4 @@ test "any recording is refused or gives finite numbers" (samples: [F64; 12], rat
   reading = measure(samples, rate, [0.0, each(at, 6.0), 12.0]) catch _ { return }
   expect reading.rpm.is_finite() and reading.uncertainty.is_finite()
   expect reading.wobble.strength.is_finite() and 0.0 <= reading.wobble.angle < 360.0
-}
-
-// Records ten turns of 50 samples, and one more sample that's in no turn.
-fn ten_turns(sample: fn(Int) -> F64) -> Recording {
-  marks = List.filled_by(11, turn => F64(50 * turn))
-  Recording { samples: List.filled_by(501, at => sample(at)), marks }
-}
-
-fn Recording.within(self, limits: Limits) -> Reading {
-  measure_with_limits(@samples, 1000.0, @marks, limits)
-}
-
-fn hiss(at: Int) -> F64 { F64(at % 7 - 3) }
-
-fn cosine(at: Int) -> F64 { (tau * F64(at) / 50.0).cos() }
-
-test "an unplugged sensor's hiss is refused if it's below the floor" {
-  recording = ten_turns(hiss)
-  expect recording.within(Limits { floor: 10.0 }) fails :below_floor(0)
-  expect recording.measured().wobble.strength.is_near(0.024, 0.0005)
-  expect recording.within(each(Limits { floor: 1.0 }, Limits {})) == recording.measured()
-}
-
-test "a plug that's loose for one turn is refused, at that turn" {
-  var recording = ten_turns(at => 100.0 + 20.0 * cosine(at))
-  expect recording.within(Limits { floor: 14.0 }).wobble.strength.is_near(20.0, 1e-9)
-  expect recording.within(Limits { floor: 14.2 }) fails :below_floor(0)
-
-  for at in 150..200 { recording.samples[at] = 100.0 + hiss(at) }
-  expect recording.within(Limits {}).wobble.strength.is_near(18.0, 0.05)
-  expect recording.within(Limits { floor: 10.0 }) fails :below_floor(3)
-}
-
-test "a spread that equals the floor is enough, whatever the sensor's offset" {
-  // The mean of these numbers is 0, and their root mean square is 2.
-  pattern = [1.0, -1.0, 3.0, -3.0, 0.0]
-  offset = each(0.0, -2048.0, 1e12)
-  recording = ten_turns(at => offset + pattern[at % 5])
-  expect recording.within(Limits { floor: 2.0 }) == recording.measured()
-  expect recording.within(Limits { floor: F64.nextafter(2.0, 3.0) }) fails :below_floor(0)
-}
-
-// Returns the spread by another route than the library's: from the differences between samples.
-fn spread_by_pairs(samples: [F64]) -> F64 {
-  var total = 0.0
-  for at, a in samples {
-    for b in samples[..at] { total += (a - b) * (a - b) }
-  }
-
-  total.sqrt() / F64(samples.size)
-}
-
-test "the first turn that's below the floor is named, whatever the other turns show" {
-  var rng = random.new(each(0..100))
-  (turns, period) = (rng.between(2, 12), 3.1 + 60.0 * rng.float())
-  var recording = record(turns, period, _ => 1000.0 * rng.normal())
-
-  // Each turn has an offset and a loudness of its own.
-  var spreads = List<F64>()
-  for turn in 0..turns {
-    (offset, loudness) = (100.0 * rng.normal(), 0.1 + rng.float())
-    var inside = List<F64>()
-    for at, edit sample in recording.samples {
-      if not recording.marks[turn] <= F64(at) < recording.marks[turn + 1] { continue }
-      sample = offset + loudness * rng.normal()
-      inside.push(sample)
-    }
-
-    spreads.push(spread_by_pairs(inside))
-  }
-
-  for floor in spreads.flat_map(each => [0.999999 * each, 1.000001 * each]) {
-    if spreads.find_where(each => each < floor) is some(first) {
-      expect recording.within(Limits { floor }) fails :below_floor(at) and at == first
-    } else {
-      expect recording.within(Limits { floor }) == recording.measured()
-    }
-  }
-}
-
-test "a floor that's negative or not finite is refused" {
-  floor = each(-1.0, -1e-300, F64.nan(), F64.infinity(), -F64.infinity())
-  expect ten_turns(hiss).within(Limits { floor }) fails :bad_floor
-}
-
-test "a recording that's refused without limits keeps its reason, whatever they are" {
-  limits = Limits { floor: each(0.0, 10.0, -1.0), low: -0.1, high: each(0.1, -0.1) }
-  expect ten_turns(at => if at / 50 == 4 { 0.5 } else { hiss(at) }).within(limits) fails :flat_turn(
-    4
-  )
-  expect ten_turns(at => cosine(at).clamp(-0.5, 0.5)).within(limits) fails :clipped
-  expect ten_turns(at => if at == 500 { F64.nan() } else { hiss(at) })
-    .within(limits) fails :bad_sample(500)
-
-  var missed = ten_turns(hiss)
-  _ = missed.marks.remove(4)
-  expect missed.within(limits) fails :uneven_turn(3)
-}
-
-const twelve_bits = Limits { low: -2048.0, high: 2047.0 }
-
-test "a wobble that a 12-bit converter cuts off is refused, if its range is stated" {
-  recording = ten_turns(at => (3000.0 * cosine(at)).round().clamp(-2048.0, 2047.0))
-  expect recording.within(Limits {}).wobble.strength.is_near(2386.0, 0.5)
-  expect recording.within(twelve_bits) fails :clipped
-}
-
-test "a peak that just reaches the range is refused, and one that's a step short isn't" {
-  expect ten_turns(at => (2047.0 * cosine(at)).round()).within(twelve_bits) fails :clipped
-
-  var recording = ten_turns(at => (2046.0 * cosine(at)).round())
-  expect recording.within(twelve_bits).wobble.strength.is_near(2045.86, 0.005)
-  recording.samples[500] = 2047.0
-  expect recording.within(twelve_bits).wobble.strength.is_near(2045.86, 0.005)
-}
-
-test "one sample at or beyond either end is refused, wherever it is in a turn" {
-  var recording = record(3, each(7.0, 7.3), angle => angle.cos(), lead: each(2.0, 2.3))
-  at = each(0..recording.samples.size)
-  recording.samples[at] = each(-2048.0, -5000.0, 2047.0, 5000.0)
-  limits = Limits { ..twelve_bits, floor: each(0.0, 0.5) }
-  if recording.marks[0] <= F64(at) < recording.marks[3] {
-    expect recording.within(limits) fails :clipped
-  } else {
-    expect recording.within(limits) == recording.measured()
-  }
-}
-
-test "a range may be open at one end" {
-  recording = ten_turns(hiss)
-  expect recording.within(each(Limits { low: -3.0 }, Limits { high: 3.0 })) fails :clipped
-  expect recording.within(each(Limits { low: -3.1 }, Limits { high: 3.1 })) == recording.measured()
-}
-
-test "a range is refused unless its ends are numbers, and in order" {
-  (nan, infinity) = (F64.nan(), F64.infinity())
-  (low, high) = each((5.0, 5.0), (9.0, -9.0), (nan, 9.0), (-9.0, nan), (infinity, infinity))
-  expect ten_turns(hiss).within(Limits { low, high }) fails :bad_range
-}
-
-test "the first turn that breaks a limit gives the reason, and within a turn the floor comes first" {
-  (quiet, loud) = (each(0..3), each(0..3))
-  var recording = ten_turns(at => if at / 50 == quiet { hiss(at) } else { 20.0 * cosine(at) })
-  recording.samples[50 * loud + 9] = 25.0
-  limits = Limits { floor: 10.0, high: 25.0 }
-  if quiet <= loud {
-    expect recording.within(limits) fails :below_floor(at) and at == quiet
-  } else {
-    expect recording.within(limits) fails :clipped
-  }
 }

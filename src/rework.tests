@@ -133,12 +133,6 @@ test "too many weights are refused, but a bad spin or job keeps its own reason" 
   expect reworked(four, latest, job) fails :wrong_speed(SpinItem { spin: :plain, index: 0 })
 }
 
-test "steps that cancel out aren't a gain, however quiet the drum is" {
-  latest = spin((each(0.0, 1e-16, 1e-9, 1e-4), each(0.0, 45.0, 90.0, 200.0, 270.0)))
-  job = Job { ..permitting(4), stock: plenty([10.0]), target: 0.0 }
-  expect reworked([loose(10.0, 0), loose(10.0, 2)], latest, job, u32.max_value()).steps == []
-}
-
 test "a target that heavy steps only just meet beats a quieter plan that misses it" {
   // A weight that's half a gram lighter takes the front to about 0.55. 5 g would silence the back.
   weights = [loose(1e5, 1)]
@@ -151,12 +145,6 @@ test "a target that heavy steps only just meet beats a quieter plan that misses 
   job = Job { ..eight_slot_job(), stock, target: replaced.predicted[0].strength }
   answer = reworked(weights, latest, job, 2, blocked)
   expect answer.steps == [take_off(1e5, 1), fit(lighter.grams, 1, bin: 0)] and answer.meets_target
-}
-
-test "a step that helps only a little is still taken" {
-  job = Job { ..no_stock(), target: 0.0 }
-  answer = reworked([loose(1e-6, 0), loose(1e6, 4)], spin((10.0, 0.0)), job)
-  expect answer.steps == [move(1e-6, 0, 2)]
 }
 
 test "any weights are refused or get finite numbers" (weights: List<Mounted>, first: Wobble) {

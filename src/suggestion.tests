@@ -4,7 +4,6 @@ import ./drums {
 }
 import ./job { Bin, Slot }
 import ./problem { SpinItem }
-import ./rework { rework }
 
 fn Drum.suggestion(
   self,
@@ -243,30 +242,4 @@ test "the search builds on a plan that's ruled out, if one more weight would men
   expect suggest(drum.calibration(), plain, job).weights()
     == [165.0, 180.0, 195.0].map(angle => front(5.0, angle))
       + [165.0, 180.0, 195.0].map(angle => back(5.0, angle))
-}
-
-test "a weight that helps only a little is still suggested" {
-  suggestion = simple_drum([front(100.0, 0.0)]).suggestion(rings(2), plenty([1e-6]), 1)
-  expect suggestion.weights() == [front(1e-6, 180.0)]
-}
-
-test "a very quiet drum isn't told to take weights that cancel out" {
-  job = Job {
-    slots: rings(4),
-    stock: [Bin { grams: 50.0, count: 99 }],
-    max_weights: 6,
-    target: 0.0,
-  }
-
-  plain = spin((each(0.003, 0.0003, 0.000003), 0.0))
-  expect suggest(two_reading_calibration(), plain, job).placements == []
-  expect rework(two_reading_calibration(), plain, job, 6, []).steps == []
-}
-
-test "a very quiet drum still gets a light weight that helps, and no others" {
-  stock = [Bin { grams: 50.0, count: 99 }, Bin { grams: 0.02, count: 1 }]
-  job = Job { slots: rings(4), stock, max_weights: 6, target: 0.0 }
-  suggestion = suggest(two_reading_calibration(), spin((0.003, 0.0)), job)
-  expect suggestion.weights() == [front(0.02, 180.0)]
-    and has_strengths(suggestion.predicted, 0.001, 0.0)
 }

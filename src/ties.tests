@@ -1,10 +1,43 @@
-// Tests that no weight is fitted for a gain that's only rounding.
+// Tests what counts as a tie, in suggestions and in reworks. A gain that's only rounding does,
+// however quiet the drum is, and a real one doesn't, however slight.
 
 import random
-import ./drums { fixed, plenty, random_drum, rings, spin, two_reading_calibration }
+import ./drums {
+  fixed, front, has_strengths, loose, move, plenty, random_drum, rings, simple_drum, spin,
+  two_reading_calibration,
+}
 import ./job { Bin, Job }
 import ./rework { rework }
 import ./suggestion { suggest }
+
+test "a very quiet drum isn't told to take weights that cancel out" {
+  job = Job {
+    slots: rings(4),
+    stock: [Bin { grams: 50.0, count: 99 }],
+    max_weights: 6,
+    target: 0.0,
+  }
+
+  plain = spin((each(0.003, 0.0003, 0.000003), 0.0))
+  expect suggest(two_reading_calibration(), plain, job).placements == []
+  expect rework(two_reading_calibration(), plain, job, 6, []).steps == []
+}
+
+test "a very quiet drum still gets a light weight that helps, and no others" {
+  stock = [Bin { grams: 50.0, count: 99 }, Bin { grams: 0.02, count: 1 }]
+  job = Job { slots: rings(4), stock, max_weights: 6, target: 0.0 }
+  suggestion = suggest(two_reading_calibration(), spin((0.003, 0.0)), job)
+  expect suggestion.placements.map(each => each.weight) == [front(0.02, 180.0)]
+
+  expect has_strengths(suggestion.predicted, 0.001, 0.0)
+}
+
+test "steps that cancel out aren't a gain, however quiet the drum is" {
+  latest = spin((each(0.0, 1e-16, 1e-9, 1e-4), each(0.0, 45.0, 90.0, 200.0, 270.0)))
+  job = Job { slots: rings(4), stock: plenty([10.0]), max_weights: 4, target: 0.0 }
+  on = [loose(10.0, 0), loose(10.0, 2)]
+  expect rework(two_reading_calibration(), latest, job, u32.max_value(), on).steps == []
+}
 
 test "weights that are too heavy to help are never fitted, however quiet the drum is" {
   set_time_limit(120s)
@@ -44,6 +77,20 @@ test "no weight is added just to round a prediction down to the target" {
   job = Job { slots: rings(per_end), stock: plenty([10.0]), max_weights: 4, target }
   expect suggest(two_reading_calibration(), plain, job).placements.size == 1
   expect rework(two_reading_calibration(), plain, job, 3, [fixed(3.0, per_end)]).steps.size == 1
+}
+
+test "a weight that helps only a little is still suggested" {
+  drum = simple_drum([front(100.0, 0.0)])
+  job = Job { slots: rings(2), stock: plenty([1e-6]), max_weights: 1, target: 0.0 }
+  suggested = suggest(drum.calibration(), drum.spin(), job)
+  expect suggested.placements.map(each => each.weight) == [front(1e-6, 180.0)]
+}
+
+test "a step that helps only a little is still taken" {
+  job = Job { slots: rings(4), stock: [], max_weights: 3, target: 0.0 }
+  on = [loose(1e-6, 0), loose(1e6, 4)]
+  expect rework(two_reading_calibration(), spin((10.0, 0.0)), job, 3, on).steps
+    == [move(1e-6, 0, 2)]
 }
 
 test "a slight gain from a light weight counts, however heavy the rest of the stock is" {

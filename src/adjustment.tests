@@ -90,6 +90,12 @@ test "the trial is held to the calibration's speeds, and not the plain spin's" {
   expect adjusted(plain, weights, spin((2.0, 330.0), rpm: 1030.0)) fails :wrong_speed(_)
 }
 
+test "a difference in speed between the two spins goes into the ratio" {
+  // The drum is just like the calibration's. At 1000 rpm, it would read 10 and then 18.
+  (plain, readings) = (spin((9.604, 0.0), rpm: 980.0), spin((18.7272, 0.0), rpm: 1020.0))
+  expect adjusted(plain, [front(80.0, 0.0)], readings).is_by(1.1404, 0.0)
+}
+
 test "a bad weight is refused" {
   bad = each(front(0.0, 0.0), front(2e6, 0.0), back(F64.nan(), 0.0), back(5.0, F64.infinity()))
   readings = spin((2.0, 330.0))

@@ -1,6 +1,6 @@
 import random
 import ./drums {
-  Drum, are_alike, back, front, random_drum, seeded_drum, simple_drum, spin,
+  Drum, are_alike, back, front, random_drum, seeded_drum, silent, simple_drum, spin,
   two_reading_calibration,
 }
 import ./phasor { difference, norm }
@@ -274,6 +274,31 @@ test "bad tolerances are refused" {
   expect good_spins().learn(Tolerances { repeatability: bad }) fails :bad_tolerances
 }
 
+test "learning checks the tolerances, the readings, the weights, and last how alike the trials are" {
+  (speed, rpm, weight, message) = each(
+    (0.0, 1030.0, front(0.0, 0.0), "a tolerance is out of range"),
+    (0.02, 1030.0, front(0.0, 0.0), "reading 0 of the second trial is at the wrong speed"),
+    (0.02, 1000.0, front(0.0, 0.0), "weight 0 of the first trial is out of range"),
+    (
+      0.02,
+      1000.0,
+      back(10.0, 0.0),
+      "the trials' weights are too similar: try one at each end in turn",
+    ),
+    (
+      0.02,
+      1000.0,
+      front(10.0, 0.0),
+      "the first trial is too like the plain spin: try a heavier weight",
+    ),
+  )
+
+  first = Trial { weights: [weight], readings: silent() }
+  second = Trial { weights: [back(10.0, 0.0)], readings: silent(rpm) }
+  expect Calibration.learn(silent(), first, second, Tolerances { speed }) fails problem
+    and problem.message() == message
+}
+
 test "a spin that's repeated is refused" {
   Spins { plain, first, second } = good_spins()
   expect Spins { plain, first: plain, second }.learn() fails :trial_too_weak(:first_trial)
@@ -282,8 +307,8 @@ test "a spin that's repeated is refused" {
 }
 
 test "a dead sensor is refused" {
-  silent = simple_drum([]).spin()
-  expect Spins { plain: silent, first: silent, second: silent }.learn() fails :trial_too_weak(_)
+  dead = simple_drum([]).spin()
+  expect Spins { plain: dead, first: dead, second: dead }.learn() fails :trial_too_weak(_)
 }
 
 test "a trial has to change the readings by three times the doubt in both spins" {

@@ -1,3 +1,7 @@
+import ./drums { plenty, spin, two_reading_calibration }
+import ./rework { rework }
+import ./suggestion { suggest }
+
 const slots: [Slot; 4] = [
   Slot { end: :front, angle: 0.0, is_allowed: true },
   Slot { end: :front, angle: 180.0, is_allowed: false },
@@ -69,4 +73,20 @@ test "bad numbers are refused" {
   }.check() fails :bad_bin(1)
 
   expect Job { ..job(), slots: [Slot { ..slots[0], angle: bad }] }.check() fails :bad_slot(0)
+}
+
+test "a job is refused for its target, then its bins, and then its first bad slot" {
+  (target, bins, from, message) = each(
+    (-1.0, 2, 0, "the target is out of range"),
+    (0.1, 2, 0, "the mass of bin 1 is out of range"),
+    (0.1, 1, 0, "slot 1 is in the same place as an earlier one"),
+    (0.1, 1, 1, "the angle of slot 1 is out of range"),
+  )
+
+  places = [0.0, 0.0, F64.nan()].map(angle => Slot { ..slots[0], angle })
+  sizes = plenty([10.0, 0.0])
+  bad = Job { slots: places[from..], stock: sizes[..bins], max_weights: 3, target }
+  (calibration, plain) = (two_reading_calibration(), spin((1.0, 0.0)))
+  expect suggest(calibration, plain, bad) fails problem and problem.message() == message
+  expect rework(calibration, plain, bad, 3, []) fails problem and problem.message() == message
 }

@@ -1,6 +1,6 @@
 import math { tau }
 import random
-import ./signals { Recording, record }
+import ./signals { Recording, record, sparse_harmonic }
 
 // Records ten turns of 50 samples, and one more sample that's in no turn.
 fn ten_turns(sample: fn(Int) -> F64) -> Recording {
@@ -134,6 +134,16 @@ test "a range is refused unless its ends are numbers, and in order" {
   (nan, infinity) = (F64.nan(), F64.infinity())
   (low, high) = each((5.0, 5.0), (9.0, -9.0), (nan, 9.0), (-9.0, nan), (infinity, infinity))
   expect ten_turns(hiss).within(Limits { low, high }) fails :bad_range
+}
+
+test "a bad floor is refused before a bad range, and that before any turn" {
+  (floor, message) = each(
+    (-1.0, "the sensor's floor is negative or isn't finite"),
+    (10.0, "the sensor's range needs two numbers, with its low end below its high end"),
+  )
+
+  limits = Limits { floor, low: 5.0, high: 5.0 }
+  expect sparse_harmonic().within(limits) fails problem and problem.message() == message
 }
 
 test "the first turn that breaks a limit gives the reason, and within a turn the floor comes first" {

@@ -88,6 +88,15 @@ test "the target counts the latest spin's uncertainty" {
   expect doubtful.meets_target
 }
 
+test "with no steps to take, the weights are still listed in slot order" {
+  (max_steps, target, is_met) = each((u32(0), 0.1, false), (u32(3), F64.infinity(), true))
+  job = Job { ..eight_slot_job(), stock: [Bin { grams: 10.0, count: 1 }], target }
+  answer =
+    reworked([loose(7.0, 6), fixed(3.0, 1), loose(10.0, 0)], spin((1.0, 0.0)), job, max_steps)
+  expect answer.steps == [] and answer.weights == [loose(10.0, 0), fixed(3.0, 1), loose(7.0, 6)]
+  expect has_strengths(answer.predicted, 1.0, 0.0) and answer.meets_target == is_met
+}
+
 test "a drum with nothing on gets as many weights as there are steps" {
   latest = spin((1.0, 0.0), (0.5, 90.0))
   expect reworked([], latest).steps == [fit(10.0, 2, bin: 0), fit(5.0, 7, bin: 1)]

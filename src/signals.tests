@@ -35,6 +35,14 @@ pub fn Recording.within(self, limits: Limits) -> Reading {
   measure_with_limits(@samples, 1000.0, @marks, limits)
 }
 
+// A second harmonic of strength 1 and no wobble, at 4.6 samples a turn.
+pub fn sparse_harmonic() -> Recording {
+  Recording {
+    samples: List.filled_by(140, at => (2.0 * tau * F64(at) / 4.6).cos()),
+    marks: List.filled_by(31, turn => 4.6 * F64(turn)),
+  }
+}
+
 pub fn wave(strength: F64, peak: F64, angle: F64) -> F64 {
   strength * (angle - peak.to_radians()).cos()
 }

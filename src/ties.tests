@@ -1,14 +1,56 @@
-// Tests what counts as a tie, in suggestions and in reworks. A gain that's only rounding does,
-// however quiet the drum is, and a real one doesn't, however slight.
+// Tests which plan wins a tie, in suggestions and in reworks, and what counts as one. A gain that's
+// only rounding does, however quiet the drum is, and a real one doesn't, however slight.
 
 import random
 import ./drums {
-  fixed, front, has_strengths, loose, move, plenty, random_drum, rings, simple_drum, spin,
-  two_reading_calibration,
+  eight_slot_job, fit, fixed, front, has_strengths, loose, move, plenty, random_drum, rings,
+  simple_drum, spin, two_reading_calibration,
 }
-import ./job { Bin, Job }
+import ./job { Bin, Job, Slot }
 import ./rework { rework }
-import ./suggestion { suggest }
+import ./step { Step }
+import ./suggestion { Suggestion, suggest }
+import ./wobble { Reading }
+
+// Expects a suggestion of just this fit, and the same from a rework of a drum with a fixed weight.
+fn expect_one_fit(plain: [Reading], job: Job, expected: Step) -> Suggestion {
+  suggested = suggest(two_reading_calibration(), plain, job)
+  expect suggested.placements.map(Step.of) == [expected]
+
+  roomier = Job { ..job, max_weights: job.max_weights + 1 }
+  planned = rework(two_reading_calibration(), plain, roomier, job.max_weights, [fixed(3.0, 4)])
+  expect planned.steps == [expected] and planned.predicted == suggested.predicted
+  expect planned.meets_target == suggested.meets_target
+  suggested
+}
+
+test "of two slots that tie, the one that's listed first wins" {
+  (angles, winner) = each(([0.0, 90.0, 180.0, 270.0], 2), ([270.0, 180.0, 90.0, 0.0], 0))
+  slots = angles.map(angle => Slot { end: :front, angle, is_allowed: true }) + rings(4)[4..]
+  job = Job { slots, stock: [Bin { grams: 10.0, count: 1 }], max_weights: 1, target: 0.1 }
+  suggested = expect_one_fit(spin((1.0, 45.0)), job, fit(10.0, winner, bin: 0))
+  expect suggested.predicted[0].strength.is_near(0.765, 0.0005)
+  expect suggested.predicted[1].strength == 0.0 and not suggested.meets_target
+}
+
+test "of two sizes that tie, the one that's listed first wins, even if that bin is empty" {
+  stock = [
+    Bin { grams: 10.0, count: 0 },
+    Bin { grams: 5.0, count: 1 },
+    Bin { grams: 10.0, count: 1 },
+  ]
+  (from, expected) = each((1, fit(5.0, 2, bin: 0)), (0, fit(10.0, 2, bin: 2)))
+  job = Job { ..eight_slot_job(), stock: stock[from..], max_weights: 1 }
+  suggested = expect_one_fit(spin((0.75, 0.0)), job, expected)
+  expect has_strengths(suggested.predicted, 0.25, 0.0)
+}
+
+test "a prediction that's a rounding error over the target misses it, and gets no more weights" {
+  (target, is_met) = each((0.3, false), (0.300001, true))
+  job = Job { slots: rings(4), stock: [Bin { grams: 10.0, count: 99 }], max_weights: 4, target }
+  suggested = expect_one_fit(spin((1.3, 0.0)), job, fit(10.0, 2, bin: 0))
+  expect has_strengths(suggested.predicted, 0.3, 0.0) and suggested.meets_target == is_met
+}
 
 test "a very quiet drum isn't told to take weights that cancel out" {
   job = Job {

@@ -1,5 +1,5 @@
 import random
-import ./signals { error, record, wave }
+import ./signals { error, record, sparse_harmonic, wave }
 
 test "a clean wobble is measured exactly, whatever the sensor's offset" {
   period = each(3.01, 4.0, 7.3, 42.857, 500.0)
@@ -27,6 +27,12 @@ test "harmonics and a motor's hum are left out" {
   }).measured()
 
   expect error(reading, 1.0, 70.0) < 0.005
+}
+
+test "at 4.6 samples a turn, 13% of a harmonic reads as wobble, within the uncertainty" {
+  reading = sparse_harmonic().measured()
+  expect reading.wobble.strength.is_near(0.127, 0.0005)
+    and reading.uncertainty.is_near(0.158, 0.0005)
 }
 
 test "the angle follows the marks while the speed drifts" {

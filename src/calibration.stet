@@ -268,7 +268,7 @@ fn Calibration.adjusted_by(self, factor: Phasor) -> Adjustment {
 
 // Weights that cancel out leave a rounding error, and a ratio to that would mean nothing.
 fn Calibration.has_effect(self, weights: [Weight]) -> Bool {
-  norm(@effects(weights)) > similarity.rounding * @gross_effect(weights)
+  norm(@effects(weights)) > similarity.sum_rounding * @gross_effect(weights)
 }
 
 // Returns how much the weights could do to the readings, if none of them cancelled another.
@@ -286,7 +286,7 @@ fn Calibration.best_factor(self, plain: [Reading], trial: Trial) -> Phasor? {
   effects = @effects(trial.weights)
   factor = project(difference(after, before), effects).factor
   explained = factor.length() * norm(effects)
-  if explained > similarity.rounding * (norm(before) + norm(after)) { factor } else { none }
+  if explained > similarity.sum_rounding * (norm(before) + norm(after)) { factor } else { none }
 }
 
 // Returns how far the trial spin is from its prediction, over how far it is from the plain spin.

@@ -11,7 +11,7 @@ const nearby_values = 8
 const min_run = 3
 
 // Values that differ by less than this fraction of the recording's range may be rounding errors.
-const rounding = 1e-9
+const sample_rounding = 1e-9
 
 pub fn is_clipped(samples: [F64]) -> Bool {
   var low = F64.infinity(), high = -F64.infinity()
@@ -32,7 +32,7 @@ fn piles_up_at(extreme: F64, opposite: F64, samples: [F64]) -> Bool {
   reach = if stays_at(extreme, samples) {
     nearby_reach(extreme, samples, 0.0) else F64.infinity()
   } else {
-    nearby_reach(extreme, samples, rounding * (extreme - opposite).abs()) else return false
+    nearby_reach(extreme, samples, sample_rounding * (extreme - opposite).abs()) else return false
   }
 
   // The opposite extreme doesn't count as nearby, since a badly clipped wave has little else.

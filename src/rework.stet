@@ -13,7 +13,7 @@ import ./standing { Standing }
 import ./step { Bench, Step, fits_an_empty_drum, keeps_fixed, keeps_to_stock }
 import ./stock { are_same_steps, bins_change_nothing, drawn_steps, pooled }
 import ./suggestion {
-  is_real_gain, is_within_target, overall, rounding, spares_each_reading, suggest,
+  is_real_gain, is_within_target, overall, cancellation_rounding, spares_each_reading, suggest,
 }
 import ./wobble { Reading, Wobble, wobbles_of }
 
@@ -214,8 +214,8 @@ fn Search.run(self, width: Size) -> Rework {
   choices = @bench.choices()
   effects = choices.map(choice => @calibration.effects(@bench.changes([choice])))
   spin = @latest.map(reading => reading.wobble.phasor())
-  slack = rounding * max(norm(spin), effects.map(norm).max() else 0.0)
-  scorer = Scorer(@latest, @bench.job.target, slack)
+  residue = cancellation_rounding * max(norm(spin), effects.map(norm).max() else 0.0)
+  scorer = Scorer(@latest, @bench.job.target, residue)
   var best = @leave_alone()
   var plans: List<Plan> = [[]]
 
@@ -251,8 +251,8 @@ fn Search.run(self, width: Size) -> Rework {
             meets_target: score.meets_target,
             steps: length,
             fits: fits_done + count_fits([choice]),
-            overall: (score.power / F64(@latest.size)).sqrt() - slack,
-          }.beats(record, slack)
+            overall: (score.power / F64(@latest.size)).sqrt() - residue,
+          }.beats(record, residue)
 
         is_promising = length < @max_steps and shortlist.wants(score.rank())
         if not (may_win or is_promising) { continue }
@@ -263,8 +263,8 @@ fn Search.run(self, width: Size) -> Rework {
         if is_promising { shortlist.offer(longer, longer, score.rank()) }
         if may_win
             and @assess_if_helpful(steps) is some(helpful)
-            and helpful.standing().beats(record, slack)
-            and is_real_gain(helpful.predicted, shorter, helpful.meets_target, slack) {
+            and helpful.standing().beats(record, residue)
+            and is_real_gain(helpful.predicted, shorter, helpful.meets_target, residue) {
           record = helpful.standing()
           best = helpful
         }

@@ -6,7 +6,7 @@ import ./wobble { Reading }
 
 // Powers that differ by less than this fraction count as equal. That covers the rounding in a
 // score, but not what heavy weights leave when they cancel out.
-const rounding = 1e-12
+const power_rounding = 1e-12
 
 // Without a penalty, the search would crowd around the quietest plans even when they're all ruled
 // out for making one reading worse. A much larger one shuts out plans that one more weight would
@@ -23,11 +23,11 @@ pub fn Score.rank(self) -> F64 { @power + excess_penalty * @excess }
 // than its `goal`.
 type Bounds { ceiling: F64, goal: F64 }
 
-fn Bounds.new(reading: Reading, target: F64, slack: F64) -> Bounds {
+fn Bounds.new(reading: Reading, target: F64, residue: F64) -> Bounds {
   // The allowance for rounding is a share of the whole target, however little room is left.
-  room = target * (1.0 + rounding) - reading.uncertainty + slack
+  room = target * (1.0 + power_rounding) - reading.uncertainty + residue
   Bounds {
-    ceiling: (max(reading.wobble.strength, target) + slack).powi(2) * (1.0 + rounding),
+    ceiling: (max(reading.wobble.strength, target) + residue).powi(2) * (1.0 + power_rounding),
     goal: if room < 0.0 { -F64.infinity() } else { room * room },
   }
 }
@@ -39,12 +39,13 @@ pub type Scorer {
   pub record: Score,
 }
 
-// Scores give each reading the benefit of the doubt, by a strength of `slack`.
-pub fn Scorer.new(plain: [Reading], target: F64, slack: F64 = 0.0) -> Scorer {
+// Scores give each reading the benefit of the doubt, by the `residue` that weights may leave when
+// they cancel out.
+pub fn Scorer.new(plain: [Reading], target: F64, residue: F64 = 0.0) -> Scorer {
   power = math.sum_of(plain, reading => reading.wobble.strength.powi(2))
   Scorer {
-    bounds: plain.map(reading => Bounds(reading, target, slack)),
-    min_gain: power * rounding,
+    bounds: plain.map(reading => Bounds(reading, target, residue)),
+    min_gain: power * power_rounding,
     record: Score { power, excess: 0.0, meets_target: false },
   }
 }

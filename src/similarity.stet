@@ -13,7 +13,7 @@ const min_doubt = 1e-30
 
 // However well the rig repeats, a reading is in doubt by this fraction. Otherwise the rounding in
 // these sums could pass for a difference.
-pub const rounding = 1e-12
+pub const sum_rounding = 1e-12
 
 // A spin's readings, and how far from the truth they may be, taken together.
 type Estimate { wobbles: List<Phasor>, doubt: F64 }
@@ -78,7 +78,7 @@ fn estimate(readings: [Reading], plain: [Reading], repeatability: F64) -> Estima
   variance = math.sum_of_pairs(readings, plain, (reading, base) => {
     // An unbalance's force goes with the square of the speed, so 1% faster is 2% stronger.
     ratio = max(reading.rpm, base.rpm) / min(reading.rpm, base.rpm)
-    drift = max(repeatability, rounding) + (ratio * ratio - 1.0)
+    drift = max(repeatability, sum_rounding) + (ratio * ratio - 1.0)
     (reading.uncertainty + drift * reading.wobble.strength).powi(2)
   })
 

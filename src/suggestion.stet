@@ -61,9 +61,9 @@ spec fn is_no_worse(suggestion: Suggestion, plain: [Reading], target: F64) -> Bo
 // How many plans each round keeps. The time taken is in proportion to it.
 const beam_width = 5000
 
-// Weights can cancel out, and leave a rounding error that's in proportion to them and not to the
-// spin. Strengths count as equal if they differ by less than this fraction of the larger of those.
-pub const rounding = 1e-13
+// Weights that cancel out leave a residue, which is a rounding error that's in proportion to them
+// and not to the spin. It's taken to be this fraction of the larger of those.
+pub const cancellation_rounding = 1e-13
 
 // Suggests weights for the drum whose plain spin this is: the fewest that it finds to meet the
 // job's target, or else those that leave the least vibration overall. If none would help, it
@@ -192,8 +192,8 @@ fn Search.is_worth_more_weights(self, longer: Suggestion, shorter: Suggestion) -
   require longer.predicted.size == shorter.predicted.size
 
   gross = @calibration.gross_effect(weights_of(longer.placements + shorter.placements))
-  slack = rounding * max(longer.overall_before, gross)
-  is_real_gain(longer.predicted, shorter.predicted, longer.meets_target, slack)
+  residue = cancellation_rounding * max(longer.overall_before, gross)
+  is_real_gain(longer.predicted, shorter.predicted, longer.meets_target, residue)
 }
 
 fn Search.assess(self, plan: [Placement]) -> Suggestion {
@@ -209,13 +209,13 @@ fn Search.assess(self, plan: [Placement]) -> Suggestion {
   }
 }
 
-// Tests that a longer plan is quieter than a shorter one by more than `slack`. That's overall, or
+// Tests that a longer plan is quieter than a shorter one by more than `residue`. That's overall, or
 // in any reading if it meets the target.
-pub fn is_real_gain(longer: [Wobble], shorter: [Wobble], meets_target: Bool, slack: F64) -> Bool {
+pub fn is_real_gain(longer: [Wobble], shorter: [Wobble], meets_target: Bool, residue: F64) -> Bool {
   require longer.size == shorter.size
 
-  if not meets_target { return overall(longer) < overall(shorter) - slack }
-  any at, after in longer { after.strength < shorter[at].strength - slack }
+  if not meets_target { return overall(longer) < overall(shorter) - residue }
+  any at, after in longer { after.strength < shorter[at].strength - residue }
 }
 
 // Tests that no reading rises to above the target.

@@ -6,7 +6,7 @@ import ./limits { Limits, spread }
 import ./phasor { Phasor }
 import ./problem { Problem }
 import ./recording
-import ./rounding
+import ./rounded_marks
 
 // A once-per-turn vibration. `strength` is its peak, in the samples' unit. `angle` is how many
 // degrees the drum has turned past its mark when that peak comes.
@@ -84,7 +84,7 @@ export fn measure(samples: [F64], sample_rate: F64, marks: [F64]) -> Reading fai
   mean = total.scaled(1.0 / count)
 
   duration = math.sum_of(turns, turn => turn.length)
-  radians_out = tau * rounding.shared_error(marks) * count / duration
+  radians_out = tau * rounded_marks.shared_error(marks) * count / duration
 
   Reading {
     rpm: 60.0 * sample_rate * count / duration,

@@ -7,15 +7,14 @@ import ./job { Job }
 import ./mounted { Mounted }
 import ./phasor { Phasor, norm }
 import ./problem { Problem }
+import ./ranking { is_improvement, is_within_target }
 import ./scorer { Scorer }
 import ./shortlist { Shortlist }
 import ./standing { Standing }
 import ./step { Bench, Step, fits_an_empty_drum, keeps_fixed, keeps_to_stock }
 import ./stock { are_same_steps, bins_change_nothing, drawn_steps, pooled }
-import ./suggestion {
-  is_real_gain, is_within_target, overall, cancellation_rounding, spares_each_reading, suggest,
-}
-import ./wobble { Reading, Wobble, wobbles_of }
+import ./suggestion { cancellation_rounding, is_real_gain, suggest }
+import ./wobble { Reading, Wobble, overall, wobbles_of }
 
 pub data Rework {
   // What to do, in this order. Take-offs come first, then moves, then fits.
@@ -296,8 +295,7 @@ fn Search.assess_if_helpful(self, steps: [Step]) -> Rework? {
 
   answer = @assess(steps)
   if answer.weights.size > @bench.job.max_weights { return none }
-  if not spares_each_reading(answer.predicted, @latest, @bench.job.target) { return none }
-  if answer.overall_after < answer.overall_before { answer } else { none }
+  if is_improvement(answer.predicted, @latest, @bench.job.target) { answer } else { none }
 }
 
 fn Search.leave_alone(self) -> Rework {

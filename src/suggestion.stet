@@ -4,15 +4,15 @@
 // too many plans to try them all. So this is a beam search. Each round tries every way of adding
 // one weight to the most promising plans of the round before.
 
-import math
 import ./calibration { Calibration }
 import ./job { Job, Placement, is_same_place }
 import ./problem { Problem }
+import ./ranking { is_improvement, is_within_target }
+import ./scorer { Score, Scorer }
 import ./shortlist { Shortlist }
 import ./stock { are_same_weights, drawn_placements, pooled }
 import ./weight { Weight }
-import ./wobble { Reading, Wobble, wobbles_of }
-import ./scorer { Score, Scorer }
+import ./wobble { Reading, Wobble, overall, wobbles_of }
 
 pub data Suggestion {
   // The weights to fit, in the order of their slots.
@@ -92,9 +92,7 @@ export fn suggest(calibration: Calibration, plain: [Reading], job: Job) -> Sugge
   calibration.check_plain_spin(plain)
   job.check()
 
-  pools = pooled(job.stock)
-  planned = Search { calibration, plain, job: Job { ..job, stock: pools } }.run(beam_width)
-  Suggestion { ..planned, placements: drawn_placements(job, planned.placements) }
+  Search { calibration, plain, job }.run_pooled()
 }
 
 // Splitting a size among bins never changes a suggestion.
@@ -120,6 +118,16 @@ spec fn Search.is_sound(self, suggestion: Suggestion) -> Bool {
   @job.permits(suggestion.placements)
     and describes(suggestion, @calibration, @plain, @job.target)
     and is_no_worse(suggestion, @plain, @job.target)
+}
+
+// Searches as if each mass were in one bin, and then names the station's own bins.
+fn Search.run_pooled(self) -> Suggestion {
+  proved require @job.is_valid()
+  claim @is_sound(result)
+
+  pools = pooled(@job.stock)
+  planned = Search { ..self, job: Job { ..@job, stock: pools } }.run(beam_width)
+  Suggestion { ..planned, placements: drawn_placements(@job, planned.placements) }
 }
 
 fn Search.run(self, width: Size) -> Suggestion {
@@ -184,8 +192,7 @@ fn Search.assess_if_helpful(self, plan: [Placement]) -> Suggestion? {
   claim if result is some(helpful) { @is_sound(helpful) }
 
   suggestion = @assess(plan)
-  if not spares_each_reading(suggestion.predicted, @plain, @job.target) { return none }
-  if suggestion.overall_after < suggestion.overall_before { suggestion } else { none }
+  if is_improvement(suggestion.predicted, @plain, @job.target) { suggestion } else { none }
 }
 
 fn Search.is_worth_more_weights(self, longer: Suggestion, shorter: Suggestion) -> Bool {
@@ -216,23 +223,4 @@ pub fn is_real_gain(longer: [Wobble], shorter: [Wobble], meets_target: Bool, res
 
   if not meets_target { return overall(longer) < overall(shorter) - residue }
   any at, after in longer { after.strength < shorter[at].strength - residue }
-}
-
-// Tests that no reading rises to above the target.
-pub fn spares_each_reading(predicted: [Wobble], spin: [Reading], target: F64) -> Bool {
-  require predicted.size == spin.size
-
-  every at, after in predicted {
-    after.strength <= spin[at].wobble.strength or after.strength <= target
-  }
-}
-
-pub fn is_within_target(predicted: [Wobble], spin: [Reading], target: F64) -> Bool {
-  require predicted.size == spin.size
-
-  every at, after in predicted { after.strength + spin[at].uncertainty <= target }
-}
-
-pub fn overall(wobbles: [Wobble]) -> F64 {
-  (math.sum_of(wobbles, wobble => wobble.strength * wobble.strength) / F64(wobbles.size)).sqrt()
 }

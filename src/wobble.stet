@@ -24,6 +24,11 @@ pub fn Wobble.phasor(self) -> Phasor { Phasor.polar(@strength, @angle) }
 
 pub fn wobbles_of(readings: [Reading]) -> List<Wobble> { readings.map(reading => reading.wobble) }
 
+// Returns the overall figure, which is the root mean square of the strengths.
+pub fn overall(wobbles: [Wobble]) -> F64 {
+  (math.sum_of(wobbles, wobble => wobble.strength * wobble.strength) / F64(wobbles.size)).sqrt()
+}
+
 pub fn Reading.is_in_range(self) -> Bool {
   0.0 < @rpm <= F64.max_value()
     and 0.0 <= @wobble.strength <= max_strength

@@ -5,15 +5,14 @@
 import ./calibration { Calibration }
 import ./job { Job }
 import ./mounted { Mounted }
-import ./phasor { Phasor, norm }
+import ./phasor { Phasor }
 import ./problem { Problem }
-import ./ranking { is_improvement, is_within_target }
+import ./ranking { Contest, Effort, Entry, ReworkYardstick, is_improvement, is_within_target }
 import ./scorer { Scorer }
 import ./shortlist { Shortlist }
-import ./standing { Standing }
 import ./step { Bench, Step, fits_an_empty_drum, keeps_fixed, keeps_to_stock }
 import ./stock { are_same_steps, bins_change_nothing, drawn_steps, pooled }
-import ./suggestion { cancellation_rounding, is_real_gain, suggest }
+import ./suggestion { suggest }
 import ./wobble { Reading, Wobble, overall, wobbles_of }
 
 pub data Rework {
@@ -207,85 +206,91 @@ fn Search.run_pooled(self) -> Rework {
 // A plan's steps, as indexes into the bench's choices, in ascending order.
 type Plan = List<Size>
 
+spec fn is_among(plan: [Size], choices: [Step]) -> Bool {
+  every at in plan { at < choices.size }
+}
+
 fn Search.run(self, width: Size) -> Rework {
   claim @is_sound(result)
 
   choices = @bench.choices()
   effects = choices.map(choice => @calibration.effects(@bench.changes([choice])))
-  spin = @latest.map(reading => reading.wobble.phasor())
-  residue = cancellation_rounding * max(norm(spin), effects.map(norm).max() else 0.0)
-  scorer = Scorer(@latest, @bench.job.target, residue)
-  var best = @leave_alone()
+  yardstick = ReworkYardstick(@latest, effects)
+  scorer = Scorer(@latest, @bench.job.target, yardstick.residue)
+  var contest = Contest(@leave_alone(), @latest, @bench.job.target, yardstick)
   var plans: List<Plan> = [[]]
 
-  for length in 1..=Int(@max_steps) {
-    invariant @is_sound(best)
-    invariant every plan in plans {
-      every at in plan { at < choices.size }
-    }
+  for _ in 0..@max_steps {
+    invariant @is_sound(contest.leader)
+    invariant every plan in plans { is_among(plan, choices) }
 
-    if plans.is_empty() or best.meets_target { break }
+    if plans.is_empty() or contest.leader.meets_target { break }
 
-    shorter = copy best.predicted
-    var record = best.standing()
     var shortlist = Shortlist<Plan, Plan>.new(width)
     for plan in plans {
-      invariant @is_sound(best)
-      invariant every kept in shortlist.plans() {
-        every each in kept { each < choices.size }
-      }
+      invariant @is_sound(contest.leader)
+      invariant every kept in shortlist.plans() { is_among(kept, choices) }
 
-      done = plan.map(at => choices[at])
-      left = @predict(done).map(wobble => wobble.phasor())
-      fits_done = count_fits(done)
-      for at, choice in choices {
-        invariant @is_sound(best)
-        invariant every kept in shortlist.plans() {
-          every each in kept { each < choices.size }
-        }
-
-        score = scorer.score(left, effects[at])
-        may_win = score.excess == 0.0
-          and Standing {
-            meets_target: score.meets_target,
-            steps: length,
-            fits: fits_done + count_fits([choice]),
-            overall: (score.power / F64(@latest.size)).sqrt() - residue,
-          }.beats(record, residue)
-
-        is_promising = length < @max_steps and shortlist.wants(score.rank())
-        if not (may_win or is_promising) { continue }
-
-        longer = (plan[..] + [at]).sorted()
-        steps = @bench.in_working_order(longer.map(each => choices[each])) else continue
-        if not @bench.has_room_for(steps) { continue }
-        if is_promising { shortlist.offer(longer, longer, score.rank()) }
-        if may_win
-            and @assess_if_helpful(steps) is some(helpful)
-            and helpful.standing().beats(record, residue)
-            and is_real_gain(helpful.predicted, shorter, helpful.meets_target, residue) {
-          record = helpful.standing()
-          best = helpful
-        }
-      }
+      @build_on(plan, choices, effects, scorer, edit contest, edit shortlist)
     }
 
     plans = shortlist.into_plans()
   }
 
-  best
+  contest.leader
+}
+
+// Tries the plan with each of the choices added, as an answer and as a plan for the next round.
+fn Search.build_on(
+  self,
+  plan: [Size],
+  choices: [Step],
+  effects: [List<Phasor>],
+  scorer: Scorer,
+  edit contest: Contest<Rework, ReworkYardstick>,
+  edit shortlist: Shortlist<Plan, Plan>,
+) {
+  require effects.size == choices.size
+  proved require every effect in effects { effect.size == @latest.size }
+  proved require scorer.reading_count() == @latest.size and contest.readings == @latest.size
+  proved require every choice in choices { @bench.has_slots_for(choice) }
+  proved require @is_sound(contest.leader) and is_among(plan, choices)
+  proved require every kept in shortlist.plans() { is_among(kept, choices) }
+  claim @is_sound(contest.leader) and every kept in shortlist.plans() { is_among(kept, choices) }
+
+  done = plan.map(at => choices[at])
+  left = @predict(done).map(wobble => wobble.phasor())
+  (length, fits_done) = (plan.size + 1, count_fits(done))
+  for at, choice in choices {
+    invariant @is_sound(contest.leader)
+    invariant every kept in shortlist.plans() { is_among(kept, choices) }
+
+    effort = Effort { steps: length, fits: fits_done + count_fits([choice]) }
+    score = scorer.score(left, effects[at])
+    may_win = contest.may_win(score, effort)
+    is_promising = length < @max_steps and shortlist.wants(score.rank())
+    if not (may_win or is_promising) { continue }
+
+    longer = (plan + [at]).sorted()
+    steps = @bench.in_working_order(longer.map(each => choices[each])) else continue
+    if not @bench.has_room_for(steps) { continue }
+
+    if may_win and @assess_if_helpful(steps) is some(helpful) {
+      entry = Entry {
+        effort,
+        changes: @bench.changes(steps),
+        predicted: helpful.predicted,
+        meets_target: helpful.meets_target,
+      }
+
+      contest.offer(helpful, entry, score)
+    }
+
+    if is_promising { shortlist.offer(longer, longer, score.rank()) }
+  }
 }
 
 fn count_fits(steps: [Step]) -> Int { steps.count(step => step is :fit(_)) }
-
-fn Rework.standing(self) -> Standing {
-  Standing {
-    meets_target: @meets_target,
-    steps: @steps.size,
-    fits: count_fits(@steps),
-    overall: @overall_after,
-  }
-}
 
 // A score is only an estimate, so a plan has to pass on the very numbers that the station will see.
 fn Search.assess_if_helpful(self, steps: [Step]) -> Rework? {

@@ -1,12 +1,12 @@
-// Compares plans quickly. It works in powers, which are squared strengths, to avoid square roots.
+// Estimates quickly what a plan would leave. It works in powers, which are squared strengths, to
+// avoid square roots.
 
-import math
 import ./phasor { Phasor }
 import ./wobble { Reading }
 
 // Powers that differ by less than this fraction count as equal. That covers the rounding in a
 // score, but not what heavy weights leave when they cancel out.
-const power_rounding = 1e-12
+pub const power_rounding = 1e-12
 
 // Without a penalty, the search would crowd around the quietest plans even when they're all ruled
 // out for making one reading worse. A much larger one shuts out plans that one more weight would
@@ -32,22 +32,14 @@ fn Bounds.new(reading: Reading, target: F64, residue: F64) -> Bounds {
   }
 }
 
-pub type Scorer {
-  bounds: List<Bounds>,
-  min_gain: F64,
-  // The score of the best plan so far.
-  pub record: Score,
-}
+pub type Scorer { bounds: List<Bounds> }
+
+pub spec fn Scorer.reading_count(self) -> Int { @bounds.size }
 
 // Scores give each reading the benefit of the doubt, by the `residue` that weights may leave when
 // they cancel out.
-pub fn Scorer.new(plain: [Reading], target: F64, residue: F64 = 0.0) -> Scorer {
-  power = math.sum_of(plain, reading => reading.wobble.strength.powi(2))
-  Scorer {
-    bounds: plain.map(reading => Bounds(reading, target, residue)),
-    min_gain: power * power_rounding,
-    record: Score { power, excess: 0.0, meets_target: false },
-  }
+pub fn Scorer.new(spin: [Reading], target: F64, residue: F64 = 0.0) -> Scorer {
+  Scorer { bounds: spin.map(reading => Bounds(reading, target, residue)) }
 }
 
 // Scores what remains when a weight's `effect` is added to the vibration that a plan has `left`.
@@ -63,11 +55,4 @@ pub fn Scorer.score(self, left: [Phasor], effect: [Phasor]) -> Score {
   }
 
   score
-}
-
-// A plan that meets the target beats one that doesn't, and otherwise the quieter one wins.
-pub fn Scorer.beats_record(self, score: Score) -> Bool {
-  if score.excess > 0.0 { return false }
-  if score.meets_target != @record.meets_target { return score.meets_target }
-  score.power < @record.power - @min_gain
 }

@@ -24,8 +24,7 @@ pub fn Shortlist.offer(edit self, take plan: Plan, id: Id, rank: F64) {
     identical(kept, plan) or any earlier in (old self).plans() { identical(kept, earlier) }
   }
 
-  if @seen.has(id) { return }
-  @seen.add(id)
+  if not @seen.add(id) { return }
   @entries.push(Entry { rank, plan })
   if @entries.size >= 2 * @width { @trim() }
 }

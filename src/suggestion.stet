@@ -6,9 +6,10 @@
 
 import ./calibration { Calibration }
 import ./job { Job, Placement, is_same_place }
+import ./phasor { Phasor }
 import ./problem { Problem }
-import ./ranking { is_improvement, is_within_target }
-import ./scorer { Score, Scorer }
+import ./ranking { Contest, Effort, Entry, SuggestionYardstick, is_improvement, is_within_target }
+import ./scorer { Scorer }
 import ./shortlist { Shortlist }
 import ./stock { are_same_weights, drawn_placements, pooled }
 import ./weight { Weight }
@@ -60,10 +61,6 @@ spec fn is_no_worse(suggestion: Suggestion, plain: [Reading], target: F64) -> Bo
 
 // How many plans each round keeps. The time taken is in proportion to it.
 const beam_width = 5000
-
-// Weights that cancel out leave a residue, which is a rounding error that's in proportion to them
-// and not to the spin. It's taken to be this fraction of the larger of those.
-pub const cancellation_rounding = 1e-13
 
 // Suggests weights for the drum whose plain spin this is: the fewest that it finds to meet the
 // job's target, or else those that leave the least vibration overall. If none would help, it
@@ -130,59 +127,84 @@ fn Search.run_pooled(self) -> Suggestion {
   Suggestion { ..planned, placements: drawn_placements(@job, planned.placements) }
 }
 
+type Plan = List<Placement>
+type PlanId = List<(Size, Size)>
+
 fn Search.run(self, width: Size) -> Suggestion {
   claim @is_sound(result)
 
   choices = @job.choices()
   effects = choices.map(choice => @calibration.effects([choice.weight]))
-  var best = @assess([])
-  var scorer = Scorer(@plain, @job.target)
-  var plans: List<List<Placement>> = [[]]
+  scorer = Scorer(@plain, @job.target)
+  yardstick = SuggestionYardstick(@calibration, @plain)
+  var contest = Contest(@assess([]), @plain, @job.target, yardstick)
+  var plans: List<Plan> = [[]]
 
-  while not plans.is_empty() and not best.meets_target {
-    invariant @is_sound(best)
+  while not plans.is_empty() and not contest.leader.meets_target {
+    invariant @is_sound(contest.leader)
     invariant every plan in plans { @job.permits(plan) }
 
-    shorter = copy best
-    var shortlist = Shortlist<List<Placement>, List<(Size, Size)>>.new(width)
+    var shortlist = Shortlist<Plan, PlanId>.new(width)
     for plan in plans {
-      invariant @is_sound(best)
+      invariant @is_sound(contest.leader)
       invariant every kept in shortlist.plans() { @job.permits(kept) }
 
-      left = @calibration.wobbles_with(@plain, weights_of(plan)).map(wobble => wobble.phasor())
-      for at, choice in choices {
-        invariant @is_sound(best)
-        invariant every kept in shortlist.plans() { @job.permits(kept) }
-
-        score = scorer.score(left, effects[at])
-        may_win = scorer.beats_record(score)
-        if not (may_win or shortlist.wants(score.rank())) { continue }
-        if not @job.can_add(plan, choice) { continue }
-
-        longer = @job.extended(plan, choice)
-        if may_win and @assess_if_helpful(longer) is some(helpful) {
-          // The score allows for rounding, so it may pass a plan that's just over the target.
-          confirmed = Score { ..score, meets_target: helpful.meets_target }
-          if scorer.beats_record(confirmed) and @is_worth_more_weights(helpful, shorter) {
-            best = helpful
-            scorer.record = confirmed
-          }
-        }
-
-        if shortlist.wants(score.rank()) { shortlist.offer(longer, id_of(longer), score.rank()) }
-      }
+      @build_on(plan, choices, effects, scorer, edit contest, edit shortlist)
     }
 
     plans = shortlist.into_plans()
   }
 
-  best
+  contest.leader
+}
+
+// Tries the plan with each of the choices added, as an answer and as a plan for the next round.
+fn Search.build_on(
+  self,
+  plan: [Placement],
+  choices: [Placement],
+  effects: [List<Phasor>],
+  scorer: Scorer,
+  edit contest: Contest<Suggestion, SuggestionYardstick>,
+  edit shortlist: Shortlist<Plan, PlanId>,
+) {
+  require effects.size == choices.size
+  proved require every effect in effects { effect.size == @plain.size }
+  proved require scorer.reading_count() == @plain.size and contest.readings == @plain.size
+  proved require every choice in choices { @job.offers(choice) }
+  proved require @is_sound(contest.leader) and @job.permits(plan)
+  proved require every kept in shortlist.plans() { @job.permits(kept) }
+  claim @is_sound(contest.leader) and every kept in shortlist.plans() { @job.permits(kept) }
+
+  left = @calibration.wobbles_with(@plain, weights_of(plan)).map(wobble => wobble.phasor())
+  effort = Effort { steps: plan.size + 1, fits: plan.size + 1 }
+  for at, choice in choices {
+    invariant @is_sound(contest.leader)
+    invariant every kept in shortlist.plans() { @job.permits(kept) }
+
+    score = scorer.score(left, effects[at])
+    may_win = contest.may_win(score, effort)
+    is_promising = shortlist.wants(score.rank())
+    if not (may_win or is_promising) or not @job.can_add(plan, choice) { continue }
+
+    longer = @job.extended(plan, choice)
+    if may_win and @assess_if_helpful(longer) is some(helpful) {
+      entry = Entry {
+        effort,
+        changes: weights_of(longer),
+        predicted: helpful.predicted,
+        meets_target: helpful.meets_target,
+      }
+
+      contest.offer(helpful, entry, score)
+    }
+
+    if is_promising { shortlist.offer(longer, id_of(longer), score.rank()) }
+  }
 }
 
 // A plan's weights are in the order of their slots, so it has just one id.
-fn id_of(plan: [Placement]) -> List<(Size, Size)> {
-  plan.map(placement => (placement.slot, placement.bin))
-}
+fn id_of(plan: [Placement]) -> PlanId { plan.map(placement => (placement.slot, placement.bin)) }
 
 fn weights_of(plan: [Placement]) -> List<Weight> { plan.map(placement => placement.weight) }
 
@@ -193,14 +215,6 @@ fn Search.assess_if_helpful(self, plan: [Placement]) -> Suggestion? {
 
   suggestion = @assess(plan)
   if is_improvement(suggestion.predicted, @plain, @job.target) { suggestion } else { none }
-}
-
-fn Search.is_worth_more_weights(self, longer: Suggestion, shorter: Suggestion) -> Bool {
-  require longer.predicted.size == shorter.predicted.size
-
-  gross = @calibration.gross_effect(weights_of(longer.placements + shorter.placements))
-  residue = cancellation_rounding * max(longer.overall_before, gross)
-  is_real_gain(longer.predicted, shorter.predicted, longer.meets_target, residue)
 }
 
 fn Search.assess(self, plan: [Placement]) -> Suggestion {
@@ -214,13 +228,4 @@ fn Search.assess(self, plan: [Placement]) -> Suggestion {
     overall_after: overall(predicted),
     meets_target: is_within_target(predicted, @plain, @job.target),
   }
-}
-
-// Tests that a longer plan is quieter than a shorter one by more than `residue`. That's overall, or
-// in any reading if it meets the target.
-pub fn is_real_gain(longer: [Wobble], shorter: [Wobble], meets_target: Bool, residue: F64) -> Bool {
-  require longer.size == shorter.size
-
-  if not meets_target { return overall(longer) < overall(shorter) - residue }
-  any at, after in longer { after.strength < shorter[at].strength - residue }
 }

@@ -6,7 +6,7 @@ import ./phasor { Phasor, difference, norm, project }
 import ./problem { Problem, Spin, SpinItem }
 import ./similarity
 import ./weight { Unbalance, Weight }
-import ./wobble { Reading, Wobble, wobbles_of }
+import ./wobble { Reading, Wobble, phasors_of, wobbles_of }
 
 // A spin with trial weights on the drum. `weights` has all that the plain spin didn't, including
 // any that were left on from the other trial.
@@ -164,7 +164,7 @@ export fn Calibration.predict(self, plain: [Reading], weights: [Weight]) -> List
 
   claim if succeeds { identical(result, @wobbles_with(plain, weights)) }
 
-  @check_plain_spin(plain)
+  @check_spin(:plain, plain)
   if weights.find_where(weight => not weight.is_predictable()) is some(at) { fail :bad_weight(at) }
   @wobbles_with(plain, weights)
 }
@@ -177,7 +177,7 @@ pub data Correction { front: Weight, back: Weight }
 export fn Calibration.ideal_correction(self, plain: [Reading]) -> Correction fails Problem {
   claim succeeds == @accepts(plain)
 
-  @check_plain_spin(plain)
+  @check_spin(:plain, plain)
   unwanted = plain.map(reading => reading.wobble.phasor().scaled(-1.0))
   front_effect = @influences.map(influence => influence.front)
 
@@ -246,8 +246,8 @@ export fn Calibration.adjust(self, plain: [Reading], trial: Trial) -> Adjustment
   // The calibration that the station is given accounts for what the trial did.
   claim if succeeds { result.calibration.misfit(plain, trial) <= 0.15 }
 
-  @check_plain_spin(plain)
-  check_readings(:trial, trial.readings, @speeds(), @tolerances.speed)
+  @check_spin(:plain, plain)
+  @check_spin(:trial, trial.readings)
   check_trial_weights(:trial, trial.weights)
   if not @has_effect(trial.weights) { fail :trial_weights_cancel }
   if not similarity.differs_from_plain(trial.readings, plain, @tolerances.repeatability) {
@@ -297,10 +297,6 @@ fn Calibration.misfit(self, plain: [Reading], trial: Trial) -> F64 {
   norm(difference(change, @effects(trial.weights))) / norm(change)
 }
 
-fn phasors_of(readings: [Reading]) -> List<Phasor> {
-  readings.map(reading => reading.wobble.phasor())
-}
-
 fn Calibration.times(self, factor: Phasor) -> Calibration {
   claim every later: List<Reading> { result.accepts(later) == @accepts(later) }
 
@@ -314,19 +310,18 @@ fn Calibration.times(self, factor: Phasor) -> Calibration {
 pub spec fn Calibration.reading_count(self) -> Int { @influences.size }
 
 // The spin has a usable reading for each of the calibration's, at the same speed.
-pub spec fn Calibration.accepts(self, plain: [Reading]) -> Bool {
-  plain.size == @influences.size and every at, influence in @influences {
-    plain[at].is_in_range() and is_at_speed(plain[at], influence.rpm, @tolerances.speed)
+pub spec fn Calibration.accepts(self, readings: [Reading]) -> Bool {
+  readings.size == @influences.size and every at, influence in @influences {
+    readings[at].is_in_range() and is_at_speed(readings[at], influence.rpm, @tolerances.speed)
   }
 }
 
-pub fn Calibration.check_plain_spin(self, plain: [Reading]) fails Problem {
-  claim succeeds == @accepts(plain)
+// `spin` is what a refusal calls these readings.
+pub fn Calibration.check_spin(self, spin: Spin, readings: [Reading]) fails Problem {
+  claim succeeds == @accepts(readings)
 
-  check_readings(:plain, plain, @speeds(), @tolerances.speed)
+  check_readings(spin, readings, @influences.map(influence => influence.rpm), @tolerances.speed)
 }
-
-fn Calibration.speeds(self) -> List<F64> { @influences.map(influence => influence.rpm) }
 
 // Returns what the weights add to each reading.
 pub fn Calibration.effects(self, weights: [Weight]) -> List<Phasor> {
@@ -334,14 +329,14 @@ pub fn Calibration.effects(self, weights: [Weight]) -> List<Phasor> {
   @influences.map(each => each.front.times(added.front).plus(each.back.times(added.back)))
 }
 
-pub fn Calibration.wobbles_with(self, plain: [Reading], weights: [Weight]) -> List<Wobble> {
-  require plain.size == @influences.size
+pub fn Calibration.wobbles_with(self, spin: [Reading], weights: [Weight]) -> List<Wobble> {
+  require spin.size == @influences.size
 
-  if weights.is_empty() { return wobbles_of(plain) }
+  if weights.is_empty() { return wobbles_of(spin) }
 
   effects = @effects(weights)
-  List.filled_by(plain.size, at => {
-    before = plain[at].wobble
+  List.filled_by(spin.size, at => {
+    before = spin[at].wobble
     after = before.phasor().plus(effects[at])
 
     // Converting back could round up, and make a reading that wasn't affected look worse.

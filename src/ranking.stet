@@ -9,7 +9,7 @@ import ./calibration { Calibration }
 import ./phasor { Phasor, norm }
 import ./scorer { Score, power_rounding }
 import ./weight { Weight }
-import ./wobble { Reading, Wobble, overall, wobbles_of }
+import ./wobble { Reading, Wobble, overall, phasors_of, wobbles_of }
 
 // Tests that the drum is quieter overall, and that no reading rises to above the target.
 pub fn is_improvement(predicted: [Wobble], spin: [Reading], target: F64) -> Bool {
@@ -174,8 +174,7 @@ pub type ReworkYardstick { readings: Size, pub readonly residue: F64 }
 
 // `effects` has what each possible step would add to the readings.
 pub fn ReworkYardstick.new(latest: [Reading], effects: [List<Phasor>]) -> ReworkYardstick {
-  spin = latest.map(reading => reading.wobble.phasor())
-  residue = cancellation_rounding * max(norm(spin), effects.map(norm).max() else 0.0)
+  residue = cancellation_rounding * max(norm(phasors_of(latest)), effects.map(norm).max() else 0.0)
   ReworkYardstick { readings: latest.size, residue }
 }
 

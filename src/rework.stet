@@ -117,7 +117,8 @@ export fn rework(
   claim succeeds
     == (calibration.accepts(latest) and job.is_valid() and mounted.are_valid(weights, job))
 
-  calibration.check_plain_spin(latest)
+  // A refusal calls it the plain spin, as a suggestion's does.
+  calibration.check_spin(:plain, latest)
   job.check()
   mounted.check(weights, job)
 

@@ -3,7 +3,7 @@
 import math
 import ./phasor { Phasor, difference, norm, project }
 import ./problem { Problem }
-import ./wobble { Reading }
+import ./wobble { Reading, phasors_of }
 
 // A difference counts if it's this many times what the errors in the readings could explain.
 const margin = 3.0
@@ -82,10 +82,7 @@ fn estimate(readings: [Reading], plain: [Reading], repeatability: F64) -> Estima
     (reading.uncertainty + drift * reading.wobble.strength).powi(2)
   })
 
-  Estimate {
-    wobbles: readings.map(reading => reading.wobble.phasor()),
-    doubt: variance.sqrt() + min_doubt,
-  }
+  Estimate { wobbles: phasors_of(readings), doubt: variance.sqrt() + min_doubt }
 }
 
 fn differ(a: Estimate, b: Estimate) -> Bool {

@@ -86,7 +86,7 @@ export fn suggest(calibration: Calibration, plain: [Reading], job: Job) -> Sugge
   // It only refuses bad input.
   claim succeeds == (calibration.accepts(plain) and job.is_valid())
 
-  calibration.check_plain_spin(plain)
+  calibration.check_spin(:plain, plain)
   job.check()
 
   Search { calibration, plain, job }.run_pooled()

@@ -24,6 +24,10 @@ pub fn Wobble.phasor(self) -> Phasor { Phasor.polar(@strength, @angle) }
 
 pub fn wobbles_of(readings: [Reading]) -> List<Wobble> { readings.map(reading => reading.wobble) }
 
+pub fn phasors_of(readings: [Reading]) -> List<Phasor> {
+  readings.map(reading => reading.wobble.phasor())
+}
+
 // Returns the overall figure, which is the root mean square of the strengths.
 pub fn overall(wobbles: [Wobble]) -> F64 {
   (math.sum_of(wobbles, wobble => wobble.strength * wobble.strength) / F64(wobbles.size)).sqrt()

@@ -1,3 +1,4 @@
+// Which spin a refusal is about. The cases' order fixes their numbers in C, so new ones go last.
 pub table Spin | title: Str {
   plain        | "the plain spin"
   first_trial  | "the first trial"
@@ -8,7 +9,12 @@ pub table Spin | title: Str {
 // One of a spin's readings or weights.
 pub data SpinItem { spin: Spin, index: Int }
 
-// Why a call was refused. A number in a case is an index into the array that was passed.
+// Why a call was refused. A number in a case is an index into the array that was passed. The cases'
+// order fixes their numbers in C, so new ones go last.
+//
+// Two are for a trial that `adjust` can't explain. With `trial_does_not_fit`, the trial shows none
+// of its weights' effect, so the ratio would be 0. With `trial_fits_badly` there is a ratio, but
+// its misfit is over 0.15.
 pub type Problem =
   | bad_sample_rate
   | bad_sample(Int)

@@ -5,6 +5,7 @@
 #include <string.h>
 #include <time.h>
 #include "balance.h"
+#include "numbers.h"
 #include "rig.h"
 
 #define EXPECT(condition) \

@@ -1,17 +1,13 @@
 // Tests `Calibration.adjust`, and the calls that take the calibration that it makes.
 
 import random
-import ./calibration { Adjustment, Tolerances, Trial }
 import ./drums {
   Drum, Probe, Response, are_alike, back, eight_slot_job, fit, front, loose, random_drum, silent,
   spin, take_off, two_reading_calibration,
 }
 import ./job { Bin, Job }
-import ./problem { Problem, SpinItem }
 import ./rework { rework }
 import ./suggestion { suggest }
-import ./weight { Weight }
-import ./wobble { Reading, Wobble }
 
 // Adjusts a calibration in which a gram adds 0.1, at its own angle, to its own end's reading.
 fn adjusted(plain: [Reading], weights: [Weight], readings: [Reading]) -> Adjustment {

@@ -2,7 +2,7 @@ import ./drums {
   eight_slot_job, fit, fixed, has_strengths, loose, move, plenty, rings, seeded_drum, spin,
   take_off, two_reading_calibration, wobble,
 }
-import ./job { Bin, Slot }
+import ./job { Bin }
 import ./problem { SpinItem }
 
 // Reworks a drum on which a gram adds 0.1, at its own angle, to its own end's reading.

@@ -6,16 +6,14 @@
 
 enum { DRUMS = 4, WEIGHTS = 6, MAX_STEPS = 4, CASES = 4, STAYS = -1, SCRAPPED = -2 };
 
-// A gap is how much more vibration a rework leaves than the best plan, as a percentage of the
-// latest spin's. Each limit is a little above what the search does on these very drums.
-static const struct { const char *name; Kind kind; int max_weights; double max_mean_gap, max_gap; } cases[CASES] = {
+static const Case cases[CASES] = {
   {"no room for more weights", ORDINARY, WEIGHTS, 0.25, 1},
   {"room for four more", ORDINARY, WEIGHTS + 4, 0.01, 0.1},
   {"a third of the slots blocked", BLOCKED_ARC, WEIGHTS + 2, 0.01, 0.1},
   {"one reading at odds with the rest", ODD_READING, WEIGHTS + 2, 0.01, 0.1},
 };
 
-// A search of every plan. The drum's `plain` is its latest spin.
+// A search of every plan.
 typedef struct {
   const Drum *drum;
   const balance_Mounted *weights;
@@ -47,7 +45,7 @@ static bool is_possible(const Search *search) {
 static void consider(Search *search, const double complex *left) {
   double total = 0;
   for (int at = 0; at < READINGS; at++) {
-    if (power(left[at]) > power(search->drum->plain[at])) return;
+    if (power(left[at]) > power(search->drum->latest[at])) return;
     total += power(left[at]);
   }
   if (total < search->best && is_possible(search)) search->best = total;
@@ -120,12 +118,12 @@ static double best_overall(const Drum *drum, const balance_Mounted *weights, int
     for (int at = 0; at < READINGS; at++) search.gram[slot][at] = drum->effect[slot][0][at] / stock[0].grams;
   }
 
-  try_all(&search, drum->plain, 0, MAX_STEPS, max_weights - count);
+  try_all(&search, drum->latest, 0, MAX_STEPS, max_weights - count);
   return sqrt(search.best / READINGS);
 }
 
 // Fits the suggested weights to a drum whose ends respond up to 10% differently from the
-// calibration's, and makes `plain` its check spin. Returns how many weights there are.
+// calibration's, and makes its check spin the `latest`. Returns how many weights there are.
 static int fit_suggestion(Drum *drum, const balance_Calibration *calibration, balance_Mounted *weights) {
   balance_Reading readings[READINGS];
   balance_Job job = {.slots = {drum->slots, SLOTS}, .stock = {stock, BINS}, .max_weights = WEIGHTS, .target = 0};
@@ -143,7 +141,7 @@ static int fit_suggestion(Drum *drum, const balance_Calibration *calibration, ba
     balance_Placement placement = suggested.ok.placements.data[each];
     weights[each] = (balance_Mounted){.slot = placement.slot, .grams = placement.weight.grams, .is_fixed = false};
     for (int at = 0; at < READINGS; at++) {
-      drum->plain[at] += error[placement.weight.end] * drum->effect[placement.slot][placement.bin][at];
+      drum->latest[at] += error[placement.weight.end] * drum->effect[placement.slot][placement.bin][at];
     }
   }
 
@@ -173,29 +171,8 @@ static double gap_of(Drum *drum, int max_weights) {
   return gap;
 }
 
-// To survey more drums of each kind, pass their number. The limits aren't meant for those.
 int main(int argc, char **argv) {
-  int drums = argc > 1 ? atoi(argv[1]) : DRUMS;
-  bool passes = true;
-  for (int each = 0; each < CASES; each++) {
-    double mean = 0, worst = 0;
-    int matched = 0;
-    for (int at = 0; at < drums; at++) {
-      static Drum drum;
-      make_drum(cases[each].kind, &drum);
-      double gap = gap_of(&drum, cases[each].max_weights);
-
-      // Only a plan that breaks a rule, or a wrong prediction, could beat the best.
-      if (!(gap > -1e-9)) passes = false;
-      if (gap < 1e-9) matched++;
-      mean += gap / drums;
-      worst = fmax(worst, gap);
-    }
-
-    printf("%s: the best plan on %d of %d drums, mean gap %.3f%%, worst %.3f%%\n", cases[each].name, matched, drums, mean, worst);
-    if (drums == DRUMS && (mean > cases[each].max_mean_gap || worst > cases[each].max_gap)) passes = false;
-  }
-
+  bool passes = run_survey((Survey){cases, CASES, DRUMS, gap_of}, argc, argv);
   printf("the slowest rework took %.3f s\n", slowest_seconds);
   return passes ? 0 : 1;
 }

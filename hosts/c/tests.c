@@ -115,6 +115,21 @@ static void test_one_calibration_balances_many_drums(const balance_Calibration *
   printf("48 slots, 6 sizes, 6 readings, 4 weights: %.3f s\n", elapsed / 20);
 }
 
+// Adds mass to a slot of a drum that responds `turn` degrees later than the calibration's did.
+static void add_to_slot(const balance_Job *job, int64_t slot, double grams, double turn) {
+  rig_add_mass(job->slots.data[slot].end, job->slots.data[slot].angle + turn, grams);
+}
+
+// Takes the weights that are `on` off the drum, and fits `others` in their place.
+static void change_weights(const balance_Job *job, balance_MountedSlice on, balance_MountedSlice others, double turn) {
+  for (size_t at = 0; at < on.size; at++) add_to_slot(job, on.data[at].slot, -on.data[at].grams, turn);
+  for (size_t at = 0; at < others.size; at++) add_to_slot(job, others.data[at].slot, others.data[at].grams, turn);
+}
+
+static balance_MountedSlice left_by(const balance_Rework *rework) {
+  return (balance_MountedSlice){rework->weights.data, rework->weights.size};
+}
+
 // Reworks a drum whose 20 g weights each have a flaw nearly opposite, and checks that it then runs as
 // predicted with just the weights that are listed. Returns the seconds that planning took.
 static double rework_drum(const balance_Calibration *calibration, int speeds, const balance_Job *job, size_t count) {
@@ -135,16 +150,7 @@ static double rework_drum(const balance_Calibration *calibration, int speeds, co
   balance_Rework rework = planned.ok;
   EXPECT(rework.steps.size == 4 && rework.overall_after < 0.1 * rework.overall_before);
 
-  for (size_t at = 0; at < count; at++) {
-    balance_Slot slot = job->slots.data[on[at].slot];
-    rig_add_mass(slot.end, slot.angle, -on[at].grams);
-  }
-
-  for (size_t at = 0; at < rework.weights.size; at++) {
-    balance_Slot slot = job->slots.data[rework.weights.data[at].slot];
-    rig_add_mass(slot.end, slot.angle, rework.weights.data[at].grams);
-  }
-
+  change_weights(job, (balance_MountedSlice){on, count}, left_by(&rework), 0);
   Spin after = spin(speeds);
   for (size_t at = 0; at < after.count; at++) {
     EXPECT(fabs(after.readings[at].wobble.strength - rework.predicted.data[at].strength) < 0.1);
@@ -166,11 +172,6 @@ static void test_rework(const balance_Calibration *calibration) {
   EXPECT(refused.failed.weight_in_unknown_slot == 1);
 }
 
-// Adds mass to a slot of a drum that responds `turn` degrees later than the calibration's did.
-static void add_to_slot(const balance_Job *job, int64_t slot, double grams, double turn) {
-  rig_add_mass(job->slots.data[slot].end, job->slots.data[slot].angle + turn, grams);
-}
-
 static bool passes(const Spin *spin, double limit) {
   for (size_t at = 0; at < spin->count; at++) {
     if (spin->readings[at].wobble.strength + spin->readings[at].uncertainty > limit) return false;
@@ -183,12 +184,9 @@ static Spin try_rework(const balance_Calibration *calibration, const Spin *lates
                        balance_MountedSlice on, double turn) {
   balance_ReworkOrProblem planned = balance_rework(calibration, readings_of(latest), job, 4, on);
   EXPECT(planned.kind == balance_ReworkOrProblem_ok);
-  balance_MountedList left = planned.ok.weights;
-  for (size_t at = 0; at < on.size; at++) add_to_slot(job, on.data[at].slot, -on.data[at].grams, turn);
-  for (size_t at = 0; at < left.size; at++) add_to_slot(job, left.data[at].slot, left.data[at].grams, turn);
+  change_weights(job, on, left_by(&planned.ok), turn);
   Spin after = spin(3);
-  for (size_t at = 0; at < left.size; at++) add_to_slot(job, left.data[at].slot, -left.data[at].grams, turn);
-  for (size_t at = 0; at < on.size; at++) add_to_slot(job, on.data[at].slot, on.data[at].grams, turn);
+  change_weights(job, left_by(&planned.ok), on, turn);
   balance_drop_Rework(&planned.ok);
   return after;
 }

@@ -58,7 +58,8 @@
 - A plan that meets the target beats one that doesn't. Of those that meet it, the least work wins, and
   then the quietest. If none meets it, the quietest wins, and a tie goes to the least work. That's the
   fewest weights, or in a rework the fewest steps and then the fewest fits. If nothing helps, the plan
-  is empty, which isn't a failure.
+  is empty, which isn't a failure. Of single weights that tie, the slot that's listed first wins, and
+  then the size that is.
 - A gain that's only rounding is a tie, however quiet the drum is, and even if it would meet the
   target. So more weights, or more steps, have to beat the best plan with fewer by more than rounding:
   overall, or in any one reading if they meet the target. Rounding is 1e-13 of the spin or, if it's
@@ -83,9 +84,12 @@
 - A slot that's listed twice, at the same end and within a thousandth of a degree, is refused.
 - A floor that's negative or not finite is refused. So is a range with an end that isn't a number, or
   whose low end isn't below its high end. An end may be infinite.
-- `measure_with_limits` gives any reason that `measure` has first, even under bad limits. After the
-  limits themselves, the first turn that breaks one gives the reason, and if it breaks both, that's the
-  floor.
+- `measure_with_limits` gives any reason that `measure` has first, even under bad limits. Next comes a
+  bad floor, and then a bad range. Last, the first turn that breaks a limit gives the reason, and if it
+  breaks both, that's the floor.
+- `learn` checks the tolerances, then each spin's readings, then each trial's weights. Next it refuses
+  weights that are too similar, and last spins that are.
+- A job is checked after the spin, for its target, then its bins, and then each slot in turn.
 - `adjust` checks the plain spin, then the trial's readings, then each of its weights. Next it refuses a
   trial with no weights, or whose weights cancel out to within rounding. Then it refuses a trial that's
   too like the plain spin, then one whose ratio is 0 to within rounding, and last one whose misfit is

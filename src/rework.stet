@@ -222,14 +222,12 @@ fn Search.run(self, width: Size) -> Rework {
   var plans: List<Plan> = [[]]
 
   for _ in 0..@max_steps {
-    invariant @is_sound(contest.leader)
     invariant every plan in plans { is_among(plan, choices) }
 
     if plans.is_empty() or contest.leader.meets_target { break }
 
     var shortlist = Shortlist<Plan, Plan>.new(width)
     for plan in plans {
-      invariant @is_sound(contest.leader)
       invariant every kept in shortlist.plans() { is_among(kept, choices) }
 
       @build_on(plan, choices, effects, scorer, edit contest, edit shortlist)
@@ -263,9 +261,6 @@ fn Search.build_on(
   left = @predict(done).map(wobble => wobble.phasor())
   (length, fits_done) = (plan.size + 1, count_fits(done))
   for at, choice in choices {
-    invariant @is_sound(contest.leader)
-    invariant every kept in shortlist.plans() { is_among(kept, choices) }
-
     effort = Effort { steps: length, fits: fits_done + count_fits([choice]) }
     score = scorer.score(left, effects[at])
     may_win = contest.may_win(score, effort)

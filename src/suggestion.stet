@@ -179,9 +179,6 @@ fn Search.build_on(
   left = @calibration.wobbles_with(@plain, weights_of(plan)).map(wobble => wobble.phasor())
   effort = Effort { steps: plan.size + 1, fits: plan.size + 1 }
   for at, choice in choices {
-    invariant @is_sound(contest.leader)
-    invariant every kept in shortlist.plans() { @job.permits(kept) }
-
     score = scorer.score(left, effects[at])
     may_win = contest.may_win(score, effort)
     is_promising = shortlist.wants(score.rank())

@@ -240,7 +240,8 @@ fn Search.run(self, width: Size) -> Rework {
 }
 
 // Tries the plan with each of the choices added, as an answer and as a plan for the next round.
-fn Search.build_on(
+// It's inline because a frame of its own would raise the stack that balance.h asks a station for.
+inline fn Search.build_on(
   self,
   plan: [Size],
   choices: [Step],
